@@ -1,0 +1,76 @@
+// Currents, times and charges are whole numbers of very small units, so nothing is ever rounded.
+
+// In attocoulombs, which are nanoamperes times nanoseconds.
+pub type Charge = i128
+
+// A microcoulomb, which reports use, is 10^12 attocoulombs.
+const charge_places = 12
+
+// These two give the decimal places between a unit and its nano unit. Micro has two spellings that
+// look alike: the micro sign and the Greek letter.
+pub table current_places(unit: Str) -> Size? {
+  "A"                             => 9
+  "mA"                            => 6
+  "uA" or "\u{b5}A" or "\u{3bc}A" => 3
+  "nA"                            => 0
+  else                            => none
+}
+
+table time_places(unit: Str) -> Size? {
+  "s"                             => 9
+  "ms"                            => 6
+  "us" or "\u{b5}s" or "\u{3bc}s" => 3
+  "ns"                            => 0
+  else                            => none
+}
+
+pub table BadNumber | message: Str {
+  malformed         | "isn't a number such as 12 or 0.35"
+  negative          | "is negative"
+  too_fine          | "has more decimal places than can be kept exactly"
+  too_large         | "is too large"
+  no_time_unit      | "doesn't end in s, ms, us or ns"
+}
+
+const decimal_chars = ascii_set("0123456789.-")
+
+fn is_digits(text: Str) -> Bool {
+  not text.is_empty() and text.bytes.all(byte => byte.is_digit())
+}
+
+// Reads a decimal, and moves its point `places` to the right.
+pub fn read_scaled(text: Str, places: Size) -> Int {
+  claim if succeeds { result >= 0 }
+
+  (whole, after_point) = text.trim_prefix("-").cut('.')
+  if not is_digits(whole) or not is_digits(after_point else "0") { fail BadNumber.malformed }
+  if text.starts_with("-") { fail BadNumber.negative }
+
+  fraction = (after_point else "").trim_end_chars("0")
+  if fraction.size > places { fail BadNumber.too_fine }
+  "{whole}{fraction.pad_end(places, '0')}".parse_digits(10) else fail BadNumber.too_large
+}
+
+// Reads a time such as "2.5 ms", in nanoseconds.
+pub fn read_time(text: Str) -> Int {
+  unit = text.trim_start_chars(decimal_chars)
+  places = time_places(unit.trim()) else fail BadNumber.no_time_unit
+  read_scaled(text.trim_suffix(unit), places)
+}
+
+// Writes each charge exactly, in microcoulombs, with the fewest decimal places that suit them all.
+pub fn format_charges(charges: [Charge]) -> List<Text> {
+  parts = charges.map(split_at_point)
+  places = parts.map(((_, fraction)) => fraction.size).max() else 0
+  parts.map(((whole, fraction)) => {
+    if places == 0 { whole } else { "{whole}.{fraction.pad_end(places, '0')}" }
+  })
+}
+
+// Returns a charge's whole microcoulombs with their sign, and its decimals up to the last nonzero.
+fn split_at_point(charge: Charge) -> (Text, Text) {
+  sign = if charge < 0 { "-" } else { "" }
+  digits = charge.abs().text().pad_start(charge_places + 1, '0')
+  point = digits.size - charge_places
+  ("{sign}{digits[..point]}", digits[point..].trim_end_chars("0"))
+}
