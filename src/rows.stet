@@ -9,10 +9,10 @@ pub data Rejected { place: Place?, message: Text }
 // A line of the input, with its number.
 pub data Line { number: Int, text: Str }
 
-// Returns the place of the line's first character that isn't a space.
-pub fn Line.place(self) -> Place {
+// Rejects the line as a whole, at its first character that isn't a space.
+pub fn Line.rejected(self, message: Str) -> Rejected {
   (indent, _) = unicode.split_prefix_where(@text, c => c.is_space())
-  Place { line: @number, column: 1 + unicode.display_width(indent) }
+  Rejected { place: Place { line: @number, column: 1 + unicode.display_width(indent) }, message }
 }
 
 // Refuses tabs, whose width is unknown, and the characters that a terminal would act on.
@@ -56,16 +56,11 @@ pub type CurrentRow {
 pub fn CurrentRow.read(line: Line) -> CurrentRow {
   line.check_printable()
   (unit, cells) = line.split("|")
-  places = units.current_places(unit) else fail Rejected {
-    place: line.place(),
-    message: "the current row has to start with A, mA, uA or nA",
-  }
+  places = units.current_places(unit)
+    else fail line.rejected("the current row has to start with A, mA, uA or nA")
 
   if cells.size < 2 or not cells[cells.size - 1].text.is_empty() {
-    fail Rejected {
-      place: line.place(),
-      message: "the current row has to end with a reading and a |",
-    }
+    fail line.rejected("the current row has to end with a reading and a |")
   }
 
   var row = CurrentRow { nanoamperes: [], boundaries: Map() }
@@ -103,7 +98,7 @@ const brackets = ascii_set("[]")
 pub fn CurrentRow.read_bars(self, line: Line, depth: Size) -> List<Bar> {
   line.check_printable()
   (before, pieces) = line.split(brackets)
-  if not before.is_empty() { fail outside_a_bar(line.place(), before) }
+  if not before.is_empty() { fail line.rejected(outside_a_bar(before)) }
 
   var bars = List<Bar>()
   for pair in pieces.chunks(2) {
@@ -121,7 +116,9 @@ pub fn CurrentRow.read_bars(self, line: Line, depth: Size) -> List<Bar> {
       fail Rejected { place: open.place, message: "this bar has no name" }
     }
 
-    if not close.text.is_empty() { fail outside_a_bar(close.place, close.text) }
+    if not close.text.is_empty() {
+      fail Rejected { place: close.place, message: outside_a_bar(close.text) }
+    }
 
     start = @boundary_at(open)
     end = @boundary_at(close)
@@ -131,6 +128,4 @@ pub fn CurrentRow.read_bars(self, line: Line, depth: Size) -> List<Bar> {
   bars
 }
 
-fn outside_a_bar(place: Place, text: Str) -> Rejected {
-  Rejected { place, message: "\"{text}\" is outside any bar" }
-}
+fn outside_a_bar(text: Str) -> Text { "\"{text}\" is outside any bar" }

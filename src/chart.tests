@@ -1,0 +1,46 @@
+fn rejection(lines: [Str]) -> Text {
+  _ = read(lines.join("\n")) catch e {
+    place = e.place else return e.message
+    return "{place.line}:{place.column}: {e.message}"
+  }
+
+  "accepted"
+}
+
+const slice: Str = "slice: 2 ns"
+const ruler: Str = "nA | 1  | 2  | 3  |"
+
+test "a slice's charge is its current times its length" {
+  chart = read("\u{feff}# A note\r\n{ruler}\r\n   [a       ]\r\n\r\n        [b  ]\r\n{slice}")
+  expect chart.charges == [2, 4, 6]
+  expect chart.tree.calls.map(call => call.caller) == [none, 0]
+}
+
+test "a bar that doesn't fit beneath one caller is rejected where it's drawn" {
+  expect rejection([slice, ruler, "   [a  ][b  ]", "   [c       ]"])
+    == `4:4: "c" straddles two callers, "a" and "b"`
+  expect rejection([slice, ruler, "   [a  ]", "   [c       ]"])
+    == `4:4: "c" reaches outside its caller, "a"`
+  expect rejection([slice, ruler, "   [a  ]", "        [c  ]"])
+    == `4:9: "c" has no caller in the row above`
+}
+
+test "a chart needs one slice length and one current row" {
+  expect rejection([]) == `there's no current row, such as "mA | 0.4 | 12 |"`
+  expect rejection([ruler]) == `there's no slice length, such as "slice: 10 ms"`
+  expect rejection([slice, ruler, ruler]) == "3:1: a chart can only have one current row"
+  expect rejection([slice, ruler, slice]) == "3:1: a chart can only have one slice length"
+  expect rejection(["slice: 0 s"]) == "1:1: the slice length can't be zero"
+  expect rejection(["slice: 10"]) == "1:1: the slice length doesn't end in s, ms, us or ns"
+  expect rejection([slice, "   [a  ]", ruler]) == "2:4: the current row has to come before the bars"
+}
+
+test "a line that isn't understood is never skipped" {
+  expect rejection([slice, ruler, "    a  ]"]).starts_with("3:5: expected")
+}
+
+test "the largest charge is kept, and one past it is rejected" {
+  most = Int.max_value()
+  expect read("slice: {most} ns\nnA|{most}|0|").charges == [i128(most) * most, 0]
+  expect rejection([slice, "nA|{most}|1|"]) == "the readings are too large to add up"
+}
