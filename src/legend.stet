@@ -1,0 +1,64 @@
+// Decides which routine a bar's label stands for.
+import ./clips { Clip }
+
+// `ambiguous` holds the names that the label could stand for.
+pub type Meaning = certain(Text) | ambiguous(List<Text>) | unlisted
+
+pub type Legend {
+  names: Set<Text> = Set(),
+  keys: Map<Text, Set<Text>> = Map(),  // from lines such as "hr = heart_rate"
+}
+
+pub fn Legend.new() -> Legend { Legend {} }
+
+pub fn Legend.add(edit self, key: Str?, name: Str) {
+  @names.add(name)
+  if key is some(label) { @keys.get_or_insert(label, Set()).add(name) }
+}
+
+// Says whether the label is a routine's full name as it stands.
+pub fn Legend.is_full_name(self, label: Str) -> Bool {
+  not @keys.has(label) and Clip.read(label) is none
+}
+
+// `drawn` has the names that the chart's bars spell out in full. A clipped label is never expanded
+// to one that the legend lacks, but it could have come from one, which makes it ambiguous.
+pub fn Legend.meaning(self, label: Str, drawn: [Text]) -> Meaning {
+  claim if @is_full_name(label) { result is :certain(name) and name == label }
+
+  // A key means what the legend says, unless it says two things.
+  claim if @keys.get(label) is some(given) {
+    (result is :certain(_)) == (given.size == 1) and if result is :certain(name) { given.has(name) }
+  }
+
+  // A clipped label is expanded just when it fits a name in the legend, and no other known name.
+  claim if not @keys.has(label) and Clip.read(label) is some(clip) {
+    if result is :certain(name) {
+      @names.has(name) and is_only_fit(clip, name, @names, drawn)
+    } else {
+      every name in @names { not is_only_fit(clip, name, @names, drawn) }
+    }
+  }
+
+  if @keys.get(label) is some(given) {
+    names = given.keys()
+    return if names.size == 1 { :certain(names[0]) } else { :ambiguous(names) }
+  }
+
+  clip = Clip.read(label) else return :certain(label)
+  listed = @names.filter(name => clip.fits(name)).keys()
+  if listed.is_empty() { return :unlisted }
+
+  rivals = drawn.filter(name => clip.fits(name) and not @names.has(name))
+  if listed.size == 1 and rivals.is_empty() {
+    :certain(listed[0])
+  } else {
+    :ambiguous(listed + rivals)
+  }
+}
+
+spec fn is_only_fit(clip: Clip, name: Text, listed: Set<Text>, drawn: [Text]) -> Bool {
+  clip.fits(name)
+    and (every other in listed { other == name or not clip.fits(other) })
+    and (every other in drawn { other == name or not clip.fits(other) })
+}

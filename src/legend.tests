@@ -1,0 +1,32 @@
+fn sample() -> Legend {
+  var legend = Legend()
+  for name in ["ble_sync", "ble_scan", "draw_face", "draw_face"] { legend.add(none, name) }
+  legend.add("hr", "heart_rate")
+  legend
+}
+
+test "a clipped name that fits one name is expanded" {
+  expect sample().meaning("ble_sy~", []) == :certain("ble_sync")
+  expect sample().meaning("dr…", ["draw_face", "main"]) == :certain("draw_face")
+  expect sample().meaning(each("hr", "heart~"), []) == :certain("heart_rate")
+}
+
+test "a name with no clip mark is left alone" {
+  expect sample().meaning("draw", []) == :certain("draw")
+}
+
+test "a clipped name that fits two is ambiguous, even if the legend has only one of them" {
+  expect sample().meaning("ble_s~", []) == :ambiguous(["ble_sync", "ble_scan"])
+  expect sample().meaning("dr~", ["drain"]) == :ambiguous(["draw_face", "drain"])
+}
+
+test "only the legend expands a name" { expect sample().meaning("gps~", ["gps_fix"]) == :unlisted }
+
+test "a key settles a clipped name, unless it's given two meanings" {
+  var legend = sample()
+  legend.add("ble_s~", "ble_scan")
+  legend.add("ble_s~", "ble_scan")
+  expect legend.meaning("ble_s~", []) == :certain("ble_scan")
+  legend.add("ble_s~", "ble_sync")
+  expect legend.meaning("ble_s~", []) == :ambiguous(["ble_scan", "ble_sync"])
+}
