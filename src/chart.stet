@@ -1,12 +1,16 @@
 // Reads a whole chart. README.md describes the format.
 import unicode
 import ./calls { Bar, CallTree, Misfit }
+import ./clips { Clip }
+import ./legend { Legend }
+import ./routines { Naming }
 import ./rows { CurrentRow, Line, Rejected }
 import ./units { Charge }
 
 pub data Chart {
   charges: List<Charge>,  // one for each slice
   tree: CallTree,
+  naming: Naming,
 }
 
 pub fn read(text: Str) -> Chart {
@@ -21,22 +25,57 @@ type Draft {
   currents: CurrentRow? = none,
   tree: CallTree = CallTree(),
   depth: Size = 0,  // of the next row of bars
+  legend: Legend = Legend(),
+  is_in_legend: Bool = false,
 }
 
 fn Draft.add(edit self, line: Line) {
   content = unicode.trim(line.text)
   if content.is_empty() or content.starts_with("#") { return }
 
+  // The chart's own lines are looked for first, so that the legend can never swallow one.
   if content.starts_with("[") {
     @add_bars(line)
-  } else if content.strip_prefix("slice:") is some(time) {
+  } else if content.strip_prefix("slice:") is some(time) and not time.starts_with(":") {
     @set_slice(line, unicode.trim(time))
-  } else if content.has('|') {
-    if @currents is not none { fail line.rejected("a chart can only have one current row") }
-    @currents = CurrentRow.read(line)
+  } else if is_current_row(content) {
+    @set_currents(line)
+  } else if content == "legend:" {
+    @is_in_legend = true
+  } else if @is_in_legend {
+    @add_to_legend(line, content)
   } else {
-    fail line.rejected("expected \"slice:\", the current row, a row of bars or a # comment")
+    fail line.rejected(unknown_line)
   }
+}
+
+const unknown_line: Str =
+  `expected a row such as "mA | 12 |" or "[name]", "slice:", "legend:" or "#"`
+
+fn is_current_row(text: Str) -> Bool {
+  text.cut('|') is (unit, some(_)) and units.current_places(unicode.trim(unit)) is not none
+}
+
+fn Draft.set_currents(edit self, line: Line) {
+  if @currents is not none { fail line.rejected("a chart can only have one current row") }
+  @currents = CurrentRow.read(line)
+  @is_in_legend = false
+}
+
+// Reads "full_name" or "label = full_name".
+fn Draft.add_to_legend(edit self, line: Line, entry: Str) {
+  line.check_printable()
+  if entry.starts_with("= ") or entry.ends_with(" =") {
+    fail line.rejected("expected a label before the = and a full name after it")
+  }
+
+  (first, second) = entry.cut_text(" = ")
+  name = unicode.trim(second else first)
+  if Clip.read(name) is not none {
+    fail line.rejected("the legend's \"{name}\" is itself clipped")
+  }
+
+  @legend.add(if second is none { none } else { unicode.trim(first) }, name)
 }
 
 fn Draft.set_slice(edit self, line: Line, time: Str) {
@@ -75,7 +114,9 @@ fn Draft.finish(take self) -> Chart {
     fail rejected("the readings are too large to add up")
   }
 
-  Chart { charges: currents.nanoamperes.map(current => i128(current) * nanoseconds), tree: @tree }
+  charges = currents.nanoamperes.map(current => i128(current) * nanoseconds)
+  naming = routines.identify(@tree.calls, @legend)
+  Chart { charges, tree: @tree, naming }
 }
 
 fn rejected(message: Str) -> Rejected { Rejected { place: none, message } }

@@ -44,3 +44,21 @@ test "the largest charge is kept, and one past it is rejected" {
   expect read("slice: {most} ns\nnA|{most}|0|").charges == [i128(most) * most, 0]
   expect rejection([slice, "nA|{most}|1|"]) == "the readings are too large to add up"
 }
+
+test "the legend may come first, and its names may look like other lines" {
+  chart = read("legend:\nslice::next\nor = operator|\n{slice}\n{ruler}\n   [sl~][or ]")
+  expect chart.naming.routines == [:named("slice::next"), :named("operator|")]
+}
+
+test "the legend doesn't swallow bars or a second chart" {
+  expect read("{slice}\n{ruler}\nlegend:\nabc\n   [a~ ]").naming.routines == [:named("abc")]
+  expect rejection([slice, ruler, "legend:", ruler]) == "4:1: a chart can only have one current row"
+  expect rejection(["legend:", slice, ruler, "    a  ]"]).starts_with("4:5: expected")
+}
+
+test "the legend has to give full names" {
+  expect rejection(["legend:", each("ble_s~", "b = ble_s~")])
+    == `2:1: the legend's "ble_s~" is itself clipped`
+  expect rejection(["legend:", each("b = ", " = ble")])
+    .ends_with("expected a label before the = and a full name after it")
+}

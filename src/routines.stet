@@ -1,0 +1,77 @@
+// Names the routine behind each bar of a chart.
+import ./calls { Bar, Call, Place }
+import ./legend { Legend, Meaning }
+
+// An unresolved routine is known only by its label and where that's drawn.
+pub type Routine = named(Text) | unresolved(Text, Place)
+
+pub fn Routine.title(self) -> Text {
+  match self {
+    :named(name) => name
+    :unresolved(label, place) => "{label} (unresolved at {place.line}:{place.column})"
+  }
+}
+
+// Tells the user about a label that couldn't be expanded. `place` is its first bar.
+pub data Warning { place: Place, message: Text }
+
+// `routines` has one for each call.
+pub data Naming { routines: List<Routine>, warnings: List<Warning> }
+
+pub fn identify(calls: [Call], legend: Legend) -> Naming {
+  claim result.routines.size == calls.size
+  claim every at, call in calls {
+    if legend.meaning(call.bar.label, full_names(calls, legend)) is :certain(name) {
+      result.routines[at] == :named(name)
+    } else {
+      result.routines[at] is :unresolved(_, _)
+    }
+  }
+
+  lookups = look_up(calls, legend, full_names(calls, legend))
+  Naming {
+    routines: calls.map(call => routine_of(call.bar, lookups[call.bar.label].meaning)),
+    warnings: lookups.filter_map((label, lookup) => warning_for(label, lookup)),
+  }
+}
+
+data Lookup { first_place: Place, meaning: Meaning }
+
+// Finding a label's meaning reads every known name, so it's only done once for each label.
+fn look_up(calls: [Call], legend: Legend, drawn: [Text]) -> Map<Text, Lookup> {
+  claim every label, lookup in result { lookup.meaning == legend.meaning(label, drawn) }
+
+  var lookups = Map<Text, Lookup>()
+  for call in calls {
+    label = call.bar.label
+    if lookups.has(label) { continue }
+    lookups[label] = Lookup { first_place: call.bar.place, meaning: legend.meaning(label, drawn) }
+  }
+
+  lookups
+}
+
+fn routine_of(bar: Bar, meaning: Meaning) -> Routine {
+  if meaning is :certain(name) { :named(name) } else { :unresolved(bar.label, bar.place) }
+}
+
+fn full_names(calls: [Call], legend: Legend) -> List<Text> {
+  Set.of(calls.map(call => call.bar.label)).filter(label => legend.is_full_name(label)).keys()
+}
+
+const max_names_shown = 4
+
+fn warning_for(label: Str, lookup: Lookup) -> Warning? {
+  doubt: Text = match lookup.meaning {
+    :certain(_) => return none
+    :unlisted => "fits no name in the legend"
+    :ambiguous(names) => {
+      var choices = names.first_items(max_names_shown).map(name => "\"{name}\"")
+      if names.size > max_names_shown { choices.push("{names.size - max_names_shown} more") }
+      "could be {choices.join(" or ")}"
+    }
+  }
+
+  message = "\"{label}\" {doubt}, so each such bar is counted by itself"
+  Warning { place: lookup.first_place, message }
+}
