@@ -1,7 +1,9 @@
 // Decides which calls are added together. This is the only place where calls are merged.
+import ./chart { Chart }
 import ./routines { Routine }
 
-pub data Account { routine: Routine }
+// If calls are kept apart by their paths, `caller` is the number of the caller's account.
+pub data Account { routine: Routine, caller: Size? = none }
 
 pub type Accounts { pub readonly list: List<Account>, numbers: Map<Account, Size> }
   claim every account, number in @numbers { number < @list.size and @list[number] == account }
@@ -50,4 +52,93 @@ pub fn by_routine(routines: [Routine]) -> ByRoutine {
   var accounts = Accounts(), numbers = List<Size>()
   for routine in routines { numbers.push(accounts.open(Account { routine })) }
   ByRoutine { accounts, numbers }
+}
+
+// `before` and `after` give the account of each call in the two charts.
+pub data ByPath { accounts: Accounts, before: List<Size>, after: List<Size> }
+
+pub fn by_path(before: Chart, after: Chart) -> ByPath {
+  claim is_filed(before, result.before, result.accounts.list)
+  claim is_filed(after, result.after, result.accounts.list)
+
+  // Calls in the two charts are matched just when their whole paths are known to be the same.
+  claim every i, left in result.before {
+    every j, right in result.after { (left == right) == is_same_path(before, i, after, j) }
+  }
+
+  var accounts = Accounts()
+  in_before = accounts.open_paths(before)
+  spec known = accounts.list.size
+  in_after = accounts.open_paths(after)
+  prove every i, left in in_before {
+    every j, right in in_after { (left == right) == is_same_path(before, i, after, j) }
+  } by {
+    same_account_is_same_path(accounts, known, before, in_before, i, after, in_after, j)
+  }
+
+  ByPath { accounts, before: in_before, after: in_after }
+}
+
+fn Accounts.open_paths(edit self, chart: Chart) -> List<Size> {
+  claim is_filed(chart, result, @list)
+  claim (old @list).size <= @list.size and every at, account in old @list { @list[at] == account }
+  claim every call, number in result {
+    if chart.naming.routines[call] is :unresolved(_, _) { number >= (old @list).size }
+  }
+
+  var numbers = List<Size>()
+  for at, call in chart.tree.calls {
+    caller = call.caller.map(above => numbers[above])
+    numbers.push(@open(Account { routine: chart.naming.routines[at], caller }))
+  }
+
+  numbers
+}
+
+// Says whether each call's account has its routine, and its caller's account.
+spec fn is_filed(chart: Chart, numbers: [Size], accounts: [Account]) -> Bool {
+  numbers.size == chart.tree.calls.size and every at, number in numbers {
+    number < accounts.size
+      and accounts[number].routine == chart.naming.routines[at]
+      and accounts[number].caller == chart.tree.calls[at].caller.map(above => numbers[above])
+  }
+}
+
+// Says whether call i of one chart and call j of another have the same full names, up to the top.
+spec fn is_same_path(a: Chart, i: Size, b: Chart, j: Size) -> Bool {
+  decreases i
+
+  if i >= a.tree.calls.size or j >= b.tree.calls.size { return false }
+  routine = a.naming.routines[i]
+  if routine is :unresolved(_, _) or routine != b.naming.routines[j] { return false }
+  match (a.tree.calls[i].caller, b.tree.calls[j].caller) {
+    (some(above_i), some(above_j)) => is_same_path(a, above_i, b, above_j)
+    (none, none) => true
+    else => false
+  }
+}
+
+// `known` is the number of accounts that there were before the second chart was filed.
+proof fn same_account_is_same_path(
+  accounts: Accounts,
+  known: Int,
+  a: Chart,
+  in_a: [Size],
+  i: Size,
+  b: Chart,
+  in_b: [Size],
+  j: Size,
+) {
+  require is_filed(a, in_a, accounts.list), is_filed(b, in_b, accounts.list)
+  require i < in_a.size, j < in_b.size, every number in in_a { number < known }
+  require every call, number in in_b {
+    if b.naming.routines[call] is :unresolved(_, _) { number >= known }
+  }
+
+  claim (in_a[i] == in_b[j]) == is_same_path(a, i, b, j)
+  decreases i
+
+  if a.tree.calls[i].caller is some(above_i) and b.tree.calls[j].caller is some(above_j) {
+    same_account_is_same_path(accounts, known, a, in_a, above_i, b, in_b, above_j)
+  }
 }

@@ -11,7 +11,7 @@ pub data Chart {
   charges: List<Charge>,  // one for each slice
   tree: CallTree,
   naming: Naming,
-}
+} where naming.routines.size == tree.calls.size
 
 pub fn read(text: Str) -> Chart {
   var draft = Draft {}
