@@ -3,12 +3,14 @@ import cli
 import io
 import ./calls { Place }
 import ./chart { Chart }
+import ./comparison
 import ./ranking
 import ./report
 
 // Charges a watch's battery use to the calls in a text chart. A chart named - is standard input.
 type Command =
   | rank(chart: cli.FileOrDash)  // rank routines by the charge that they used
+  | compare(before: cli.FileOrDash, after: cli.FileOrDash)  // compare two charts by call path
 
 Command is cli.Cli
 
@@ -47,6 +49,13 @@ fn load(file: cli.FileOrDash) -> Chart {
 fn run(command: Command) {
   output = match command {
     :rank(file) => report.ranking_table(ranking.rank(load(file)))
+    :compare(before, after) => {
+      if before.path() is none and after.path() is none {
+        fail Failure.unreadable("only one chart can come from standard input")
+      }
+
+      report.comparison_table(comparison.compare(load(before), load(after)))
+    }
   }
 
   io.with_stdout(add => add(output)) catch e {

@@ -1,10 +1,11 @@
 // These tests run the real main on a simulated machine.
-import server/scenarios { CommandResult, run_command, start_command }
+import server/scenarios { CommandResult, run_command, start_command, write_file }
 
 const before: Str = embed "../examples/before.txt"
+const after: Str = embed "../examples/after.txt"
 
 fn with_tool(scene: fn()) {
-  scenarios.run(main, autostart: false, files: [("before", before)], scene)
+  scenarios.run(main, autostart: false, files: [("before", before), ("after", after)], scene)
 }
 
 fn printed(lines: [Str]) -> Text { lines.join("\n") + "\n" }
@@ -54,6 +55,59 @@ test "bars with an ambiguous name are ranked separately, with a warning" with sc
       ]),
       stderr: `wakeups: standard input:3:4: warning: "b~" could be "ble" or "buzz", `
         + "so each such bar is counted by itself\n",
+    }
+  })
+}
+
+test "compare lists the largest changes first, and what it can't match last" with scenarios {
+  with_tool(() => {
+    expect run_command(each("compare before after", "compare - after"), input: before)
+      == CommandResult {
+        stdout: printed([
+          "before µC  after µC  change  call path",
+          "      148       294    +146  on_wrist_raise > ble_sync > spi_write",
+          "      192        81    -111  on_wrist_raise > draw_face > spi_write",
+          "       92        61     -31  on_wrist_raise",
+          "      115       120      +5  on_wrist_raise > ble_sync",
+          "       74        74       0  on_wrist_raise > draw_face",
+          "        -        65       ?  on_wrist_raise > ble~ (unresolved at 5:53)",
+          "        1         1       0  (idle)",
+          "      622       696     +74  (total)",
+        ]),
+        stderr: `wakeups: after:5:53: warning: "ble~" could be "ble_sync" or "ble_scan", `
+          + "so each such bar is counted by itself\n",
+      }
+  })
+}
+
+test "charts with different units and slices are compared by charge" with scenarios {
+  with_tool(() => {
+    write_file("a", "slice: 1 s\nuA| 3 | 1 |\n  [x ][y ]")
+    write_file("b", "slice: 500 ms\nmA|0.006|0.0005|\n  [x   ][z     ]")
+    expect run_command("compare a b") == CommandResult {
+      stdout: printed([
+        "before µC  after µC  change  call path",
+        "     1.00         -   -1.00  y",
+        "        -      0.25   +0.25  z",
+        "     3.00      3.00    0.00  x",
+        "     0.00      0.00    0.00  (idle)",
+        "     4.00      3.25   -0.75  (total)",
+      ]),
+    }
+  })
+}
+
+test "compare prints nothing unless it has two good charts" with scenarios {
+  with_tool(() => {
+    expect run_command(each("compare before -", "compare - before"), input: straddling)
+      == CommandResult {
+        exit_code: 1,
+        stderr: printed([`wakeups: standard input:4:4: "c" straddles two callers, "a" and "b"`]),
+      }
+
+    expect run_command("compare - -", input: before) == CommandResult {
+      exit_code: 2,
+      stderr: "wakeups: only one chart can come from standard input\n",
     }
   })
 }

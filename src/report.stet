@@ -1,5 +1,6 @@
 // Lays results out as tables.
 import unicode
+import ./comparison { Comparison, Pair }
 import ./ranking { Ranking }
 import ./units { Charge, format_charges }
 
@@ -32,3 +33,34 @@ fn share(part: Charge, total: Charge) -> Text {
 
 expect share(1, 3) == "33.3%" and share(2, 3) == "66.7%" and share(0, 0) == "-"
 expect share(i128.max_value(), i128.max_value()) == "100.0%"
+
+pub fn comparison_table(compared: Comparison) -> Text {
+  figures = format_pairs(compared.rows.map(row => row.own) + [compared.idle, compared.total])
+  var lines: List<List<Text>> = [["before µC", "after µC", "change", "call path"]]
+  for at, row in compared.rows {
+    lines.push([
+      if row.is_in_before { figures[at].before } else { "-" },
+      if row.is_in_after { figures[at].after } else { "-" },
+      if row.is_comparable { figures[at].change } else { "?" },
+      compared.path(row),
+    ])
+  }
+
+  idle = figures[compared.rows.size]
+  total = figures[compared.rows.size + 1]
+  lines.push([idle.before, idle.after, idle.change, "(idle)"])
+  lines.push([total.before, total.after, total.change, "(total)"])
+  unicode.format_table(lines, [:right, :right, :right])
+}
+
+data Figures { before: Text, after: Text, change: Text }
+
+// All three columns get the same number of decimal places.
+fn format_pairs(pairs: [Pair]) -> List<Figures> {
+  texts = format_charges(pairs.flat_map(pair => [pair.before, pair.after, pair.change()]))
+  List.filled_by(pairs.size, at => Figures {
+    before: texts[3 * at],
+    after: texts[3 * at + 1],
+    change: if pairs[at].change() > 0 { "+{texts[3 * at + 2]}" } else { texts[3 * at + 2] },
+  })
+}
