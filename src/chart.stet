@@ -15,8 +15,35 @@ pub data Chart {
 
 pub fn read(text: Str) -> Chart {
   var draft = Draft {}
-  for index, line in text.lines() { draft.add(Line { number: index + 1, text: line }) }
+  for line in chart_lines(text) { draft.add(line) }
   draft.finish()
+}
+
+// If the current row is in a Markdown code block, the text is a bug report and that block is the
+// chart. Otherwise all of the text is.
+fn chart_lines(text: Str) -> List<Line> {
+  var lines = List<Line>()
+  for index, line in text.lines() { lines.push(Line { number: index + 1, text: line }) }
+
+  at = lines.find_where(line => is_current_row(line.text)) else return lines
+  if lines[at + 1..].first_where(line => is_current_row(line.text)) is some(second) {
+    fail second.rejected("a chart can only have one current row")
+  }
+
+  fences = lines[..at].filter(is_fence)
+  if fences.size % 2 == 0 { return lines }
+
+  opening = fences[fences.size - 1]
+  from_opening = lines[opening.number..]
+  size =
+    from_opening.find_where(is_fence) else fail opening.rejected("this code block isn't closed")
+  copy from_opening[..size]
+}
+
+// Code that's quoted within a line has more backticks after it.
+fn is_fence(line: Line) -> Bool {
+  content = unicode.trim(line.text)
+  content.starts_with("```") and not content.trim_start_chars("`").has('`')
 }
 
 // What the lines so far have said.
@@ -39,7 +66,8 @@ fn Draft.add(edit self, line: Line) {
   } else if content.strip_prefix("slice:") is some(time) and not time.starts_with(":") {
     @set_slice(line, unicode.trim(time))
   } else if is_current_row(content) {
-    @set_currents(line)
+    @currents = CurrentRow.read(line)
+    @is_in_legend = false
   } else if content == "legend:" {
     @is_in_legend = true
   } else if @is_in_legend {
@@ -54,12 +82,6 @@ const unknown_line: Str =
 
 fn is_current_row(text: Str) -> Bool {
   text.cut('|') is (unit, some(_)) and units.current_places(unicode.trim(unit)) is not none
-}
-
-fn Draft.set_currents(edit self, line: Line) {
-  if @currents is not none { fail line.rejected("a chart can only have one current row") }
-  @currents = CurrentRow.read(line)
-  @is_in_legend = false
 }
 
 // Reads "full_name" or "label = full_name".

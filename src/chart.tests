@@ -62,3 +62,30 @@ test "the legend has to give full names" {
   expect rejection(["legend:", each("b = ", " = ble")])
     .ends_with("expected a label before the = and a full name after it")
 }
+
+const fence: Str = "```"
+
+test "a chart is found in a bug report, among prose and other code" {
+  report = [
+    "The watch drains overnight.",
+    "```inline``` code isn't a block.",
+    "```log",
+    "[boot] ok",
+    fence,
+    "```text",
+    slice,
+    ruler,
+    "   [a  ]",
+    fence,
+    "[A link](elsewhere)",
+  ]
+  chart = read(report.join("\n"))
+  expect chart.charges == [2, 4, 6]
+  expect chart.tree.calls.map(call => call.bar.place.line) == [9]
+}
+
+test "a bug report with two charts, or one that's cut short, is rejected" {
+  expect rejection([fence, slice, ruler, fence, fence, slice, ruler, fence])
+    == "7:1: a chart can only have one current row"
+  expect rejection(["See:", fence, slice, ruler]) == "2:1: this code block isn't closed"
+}
