@@ -84,6 +84,8 @@ fn is_current_row(text: Str) -> Bool {
   text.cut('|') is (unit, some(_)) and units.current_places(unicode.trim(unit)) is not none
 }
 
+const parameter_openers = ascii_set("(<")
+
 // Reads "full_name" or "label = full_name".
 fn Draft.add_to_legend(edit self, line: Line, entry: Str) {
   line.check_printable()
@@ -95,6 +97,12 @@ fn Draft.add_to_legend(edit self, line: Line, entry: Str) {
   name = unicode.trim(second else first)
   if Clip.read(name) is not none {
     fail line.rejected("the legend's \"{name}\" is itself clipped")
+  }
+
+  // A list that was taken for one name would merge all the bars that fit it. A comma among
+  // parameters, as in "max(int, int)", is part of the name.
+  if name.cut_in(parameter_openers).0.has(',') {
+    fail line.rejected("put each of the legend's names on its own line")
   }
 
   @legend.add(if second is none { none } else { unicode.trim(first) }, name)

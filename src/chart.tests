@@ -89,3 +89,9 @@ test "a bug report with two charts, or one that's cut short, is rejected" {
     == "7:1: a chart can only have one current row"
   expect rejection(["See:", fence, slice, ruler]) == "2:1: this code block isn't closed"
 }
+
+test "a list of names isn't taken for one name" {
+  expect rejection(["legend:", each("ble_sync, ble_scan", "b = ble_sync,ble_scan")])
+    == "2:1: put each of the legend's names on its own line"
+  expect rejection([slice, ruler, "legend:", "max(int, int)", "Map<K, V>::get"]) == "accepted"
+}
