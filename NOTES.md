@@ -16,3 +16,24 @@
 4. An ambiguous clipped name is never merged with another routine, in one chart or across two.
 5. A comparison matches two calls only if their whole call paths are the same.
 6. A chart that can't be read without guessing is rejected, with its line, and no report is printed.
+
+## Other rules that a user would notice
+- A current has to be a whole number of nA, and a slice a whole number of ns. A finer one is
+  rejected and not rounded. So is a slice, or a sum of readings, above 2^63 - 1 of those units.
+- Charges are printed in µC, with as many decimal places as they need. Shares are rounded to 0.1%, so
+  they may not add up to 100%. If the total is zero, they're shown as `-`.
+- In a ranking, a tie goes to the larger charge with callees. Any other tie, there or in a
+  comparison, goes to the bar that's read first. Paths that can't be matched come after those that can.
+- A clip mark stands for at least one character, so `draw~` doesn't fit `draw`.
+- A label with no clip mark and no `=` line is a full name, even if it fills its bar. Names are
+  compared exactly, including their case.
+- A label that the legend gives two meanings is unresolved. One that it gives one meaning has that
+  meaning, whatever else it fits.
+- Each chart's names are expanded by its own legend alone.
+- The legend may come before the current row or after the bars. A name in it is rejected if it's
+  clipped, or if it has a comma before any `(` or `<`, as a list of names would.
+- Columns are counted as they look in a terminal. A tab or another control character in the current
+  row, a row of bars or the legend is rejected.
+- A bar's label can't hold `[` or `]`. Give such a name a label in the legend.
+- In a bug report, all that's outside the chart's code block is ignored, except that a second current
+  row anywhere is rejected.
