@@ -93,33 +93,3 @@ test "compare agrees with the two runs that were drawn" (shared: List<Step>, a: 
 fn figure(cell: Str, blank: Str) -> Int? {
   if cell == blank { none } else { attocoulombs(cell) }
 }
-
-table Damage | text: Str {
-  nothing    | ""
-  space      | " "
-  open       | "["
-  close      | "]"
-  pipe       | "|"
-  newline    | "\n"
-  mark       | "…"
-  wide       | "同"
-  accent     | "\u{301}"
-  digits     | "999999999999"
-}
-
-test "a damaged chart is rejected or reported, and never panics" (
-  plan: Plan,
-  edits: List<(u16, Damage, Bool)>,
-) {
-  original = play(plan).chart()
-  var chars = original.char_list().map(c => "{c}")
-  for (position, damage, replaces) in edits.first_items(3) {
-    at = Int(position) % chars.size
-    chars[at] = if replaces { damage.text } else { chars[at] + damage.text }
-  }
-
-  damaged = chart.read(chars.join("")) catch _ { return }
-  expect report.ranking_table(ranking.rank(damaged)).ends_with("(total)\n")
-  expect report.comparison_table(comparison.compare(chart.read(original), damaged))
-    .ends_with("(total)\n")
-}

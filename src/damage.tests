@@ -1,0 +1,100 @@
+// Damages charts, and checks that each is read or rejected just as the plain reader says.
+import ./chart
+import ./comparison
+import ./drawing { Plan, play }
+import ./plain_reader { PlainBar, PlainChart }
+import ./ranking
+import ./report
+
+table Damage | text: Str {
+  nothing    | ""
+  space      | " "
+  open       | "["
+  close      | "]"
+  pipe       | "|"
+  newline    | "\n"
+  mark       | "…"
+  wide       | "同"
+  accent     | "\u{301}"
+  digits     | "999999999999"
+  point      | "."
+  comment    | "#"
+  tab        | "\t"
+}
+
+type Outcome = accepted(PlainChart) | rejected_at(Int?)
+
+fn outcome(text: Str) -> Outcome {
+  found = chart.read(text) catch e { return :rejected_at(e.place?.line) }
+  bars = found.tree.calls.map(call => PlainBar {
+    label: call.bar.label,
+    line: call.bar.place.line,
+    column: call.bar.place.column,
+    depth: call.bar.depth,
+    slices: List.filled_by(call.bar.end - call.bar.start, at => call.bar.start + at),
+  })
+
+  :accepted(PlainChart { charges: found.charges, bars })
+}
+
+fn plain_outcome(text: Str) -> Outcome {
+  :accepted(plain_reader.read(text) catch e { return :rejected_at(e.line) })
+}
+
+fn damaged(text: Str, position: Int, damage: Damage, replaces: Bool) -> Text {
+  var chars = text.char_list().map(c => "{c}")
+  at = position % chars.size
+  chars[at] = if replaces { damage.text } else { chars[at] + damage.text }
+  chars.join("")
+}
+
+test "a damaged chart is rejected at the right line, or read as it's now drawn" (
+  plan: Plan,
+  edits: List<(u16, Damage, Bool)>,
+) {
+  original = play(plan).chart()
+  var text = original
+  for (position, damage, replaces) in edits.first_items(3) {
+    // Generated numbers tend to be small, so they're spread out over the chart.
+    text = damaged(text, Int(position) * 7919, damage, replaces)
+    expect outcome(text) == plain_outcome(text)
+  }
+
+  found = chart.read(text) catch _ { return }
+  expect report.ranking_table(ranking.rank(found)).ends_with("(total)\n")
+  expect report.comparison_table(comparison.compare(chart.read(original), found))
+    .ends_with("(total)\n")
+}
+
+const sample: Str = """
+  ```
+  slice: 2.5 ms
+  mA | 1  |2| 0.3 |40|
+      [main      ][b~]
+     [a  ][c     ]
+          [k]
+  legend:
+  k = ble
+  ```
+  """
+
+test "so is a sample with any one character damaged" {
+  expect outcome(sample) is :accepted(_)
+  (damage, replaces) = (each(Damage.all), each(false, true))
+  for position in 0..sample.char_count() {
+    text = damaged(sample, position, damage, replaces)
+    expect outcome(text) == plain_outcome(text)
+  }
+}
+
+test "so is every short row of bars, beneath the narrowest cells" {
+  top = "slice: 1 s\nA|1|2 |\n{each("", " [a][b]\n", " [a   ]\n", "   [b ]\n")}"
+  var rows: List<Text> = [""]
+  for _ in 0..7 {
+    rows = rows.flat_map(row => [" ", "[", "]", "k"].map(c => row + c))
+  }
+
+  for row in rows {
+    expect outcome("{top} {row}") == plain_outcome("{top} {row}")
+  }
+}

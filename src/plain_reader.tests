@@ -1,0 +1,172 @@
+// A slow reader that follows README.md and NOTES.md a character at a time. It shares no code with
+// the real one, so keep it that way.
+import unicode
+
+// `slices` lists each slice that the bar covers.
+pub data PlainBar { label: Text, line: Int, column: Int, depth: Int, slices: List<Int> }
+pub data PlainChart { charges: List<i128>, bars: List<PlainBar> }
+
+// There's no line if something is missing altogether.
+pub data Refused { line: Int? }
+
+const prefixes: List<(Text, Int)> = [
+  ("", 9),
+  ("m", 6),
+  ("u", 3),
+  ("\u{b5}", 3),
+  ("\u{3bc}", 3),
+  ("n", 0),
+]
+
+fn places_of(unit: Str, base: Str) -> Int? {
+  prefixes.first_where(((prefix, _)) => prefix + base == unit.trim())?.1
+}
+
+fn nanos(number: Str, places: Int) -> Int? {
+  var value = i128(0), decimals: Int? = none
+  for at, c in number.char_list() {
+    if c == '.' and decimals is none and 0 < at < number.size - 1 {
+      decimals = 0
+      continue
+    }
+
+    digit = try c.to_digit(10)
+    decimals = decimals.map(count => count + 1)
+    if (decimals else 0) <= places { value = value * 10 + digit } else if digit != 0 { return none }
+    if value > Int.max_value() { return none }
+  }
+
+  for _ in (decimals else 0)..places { value *= 10 }
+  if number.is_empty() { none } else { Int.of(value) }
+}
+
+fn duration(text: Str) -> Int? {
+  prefixes
+    .filter_map(((prefix, places)) => {
+      nanos((try text.strip_suffix("{prefix}s")).trim(), places)
+    })
+    .first()
+}
+
+fn columns_of(line: Str, wanted: Char) -> List<Int> {
+  var columns = List<Int>(), column = 1
+  for c in line.chars {
+    if c == wanted { columns.push(column) }
+    column += unicode.char_width(c)
+  }
+
+  columns
+}
+
+fn bars_in(text: Str, line: Int, depth: Int, pipes: [Int]) -> List<PlainBar>? {
+  var bars = List<PlainBar>(), open: Int? = none, label = "", column = 1
+  for c in text.chars {
+    match (open, c) {
+      (none, ' ') => {}
+      (none, '[') => open = column
+      (none, _) | (some(_), '[') => return none
+      (some(from), ']') => {
+        if label.is_blank() { return none }
+        if not pipes.has(from) and not pipes.has(from - 1) { return none }
+        if not pipes.has(column) and not pipes.has(column + 1) { return none }
+        slices = List
+          .filled_by(pipes.size - 1, slice => slice)
+          .filter(slice => from <= pipes[slice] + 1 and pipes[slice + 1] - 1 <= column)
+        bars.push(PlainBar { label: label.trim(), line, column: from, depth, slices })
+        open = none
+        label = ""
+      }
+      (some(_), _) => label.push_char(c)
+    }
+
+    column += unicode.char_width(c)
+  }
+
+  if open is none { bars } else { none }
+}
+
+fn is_legend_entry(entry: Str) -> Bool {
+  if entry.starts_with("= ") or entry.ends_with(" =") { return false }
+  name = (entry.cut_text(" = ").1 else entry).trim()
+  is_list = name.char_list().first_where(c => c is ',' | '(' | '<') == ','
+  undestructed = "::{name}".replace("::~", "::")
+  not is_list
+    and not name.ends_with("~")
+    and not ["~", "…", ".."].any(mark => undestructed.contains(mark))
+}
+
+fn starts_with_unit(line: Str) -> Bool {
+  line.has('|') and places_of(line.cut('|').0, "A") is not none
+}
+
+// Returns the numbers of the chart's first and last lines.
+fn extent(lines: [Str]) -> (Int, Int) {
+  var fences = List<Int>(), current_line: Int? = none
+  for index, line in lines {
+    if line.trim().starts_with("```") and not line.trim().trim_start_chars("`").has('`') {
+      fences.push(index + 1)
+    }
+
+    if starts_with_unit(line) {
+      if current_line is not none { fail Refused { line: index + 1 } }
+      current_line = index + 1
+    }
+  }
+
+  above = fences.count(fence => fence < (current_line else 0))
+  if above % 2 == 0 { return (1, lines.size) }
+  closing = fences.get(above) else fail Refused { line: fences[above - 1] }
+  (fences[above - 1] + 1, closing - 1)
+}
+
+pub fn read(text: Str) -> PlainChart {
+  lines = text.lines()
+  (first, last) = extent(lines)
+  var length: Int? = none, readings = List<Int>(), pipes = List<Int>()
+  var bars = List<PlainBar>(), depth = 0, is_in_legend = false
+  for number in first..=last {
+    (line, refused) = (lines[number - 1], Refused { line: number })
+    content = line.trim()
+    if content == "" or content.starts_with("#") { continue }
+
+    is_printable = not line.char_list().any(c => c.is_unsafe_to_print())
+    if content.starts_with("[") {
+      if pipes.is_empty() or not is_printable { fail refused }
+      for bar in bars_in(line, number, depth, pipes) else fail refused {
+        has_caller = bars.any(above => {
+          above.depth == depth - 1 and bar.slices.all(slice => above.slices.has(slice))
+        })
+
+        if depth > 0 and not has_caller { fail refused }
+        bars.push(bar)
+      }
+
+      depth += 1
+    } else if content.starts_with("slice:") and not content.starts_with("slice::") {
+      if length is not none { fail refused }
+      length = duration(content.trim_prefix("slice:"))
+      if (length else 0) == 0 { fail refused }
+    } else if starts_with_unit(line) {
+      cells = content.split('|').list()
+      if cells.size < 3 or not content.ends_with("|") or not is_printable { fail refused }
+      places = places_of(cells[0], "A") else fail refused
+      for cell in cells[1..cells.size - 1] {
+        readings.push(nanos(cell.trim(), places) else fail refused)
+      }
+
+      pipes = columns_of(line, '|')
+      is_in_legend = false
+    } else if content == "legend:" {
+      is_in_legend = true
+    } else if not (is_in_legend and is_printable and is_legend_entry(content)) {
+      fail refused
+    }
+  }
+
+  nanoseconds = length else fail Refused { line: none }
+  if readings.is_empty() or readings.sum(reading => i128(reading)) > Int.max_value() {
+    fail Refused { line: none }
+  }
+
+  PlainChart { charges: readings.map(reading => i128(reading) * nanoseconds), bars }
+}
