@@ -30,8 +30,9 @@
 - A label that the legend gives two meanings is unresolved. One that it gives one meaning has that
   meaning, whatever else it fits.
 - Each chart's names are expanded by its own legend alone.
-- The legend may come before the current row or after the bars. A name in it is rejected if it's
-  clipped, or if it has a comma before any `(` or `<`, as a list of names would.
+- The legend may come before the current row or after the bars, and either kind of row ends it. A
+  name in it is rejected if it's clipped, or if it has a comma before any `(` or `<`, as a list of
+  names would. So is a line with a `]` before any `[`, as a damaged row of bars would have.
 - Columns are counted as they look in a terminal. A tab or another control character in the current
   row, a row of bars or the legend is rejected.
 - A bar's label can't hold `[` or `]`. Give such a name a label in the legend.

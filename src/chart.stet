@@ -63,6 +63,7 @@ fn Draft.add(edit self, line: Line) {
   // The chart's own lines are looked for first, so that the legend can never swallow one.
   if content.starts_with("[") {
     @add_bars(line)
+    @is_in_legend = false
   } else if content.strip_prefix("slice:") is some(time) and not time.starts_with(":") {
     @set_slice(line, unicode.trim(time))
   } else if is_current_row(content) {
@@ -89,6 +90,12 @@ const parameter_openers = ascii_set("(<")
 // Reads "full_name" or "label = full_name".
 fn Draft.add_to_legend(edit self, line: Line, entry: Str) {
   line.check_printable()
+
+  // If such a row were taken for a name, its bars' charges would go to their callers.
+  if entry.cut('[').0.has(']') {
+    fail line.rejected("this looks like a row of bars, but its first ] has no [")
+  }
+
   if entry.starts_with("= ") or entry.ends_with(" =") {
     fail line.rejected("expected a label before the = and a full name after it")
   }

@@ -56,6 +56,13 @@ test "the legend doesn't swallow bars or a second chart" {
   expect rejection(["legend:", slice, ruler, "    a  ]"]).starts_with("4:5: expected")
 }
 
+test "the legend doesn't swallow a row of bars that has lost its start" {
+  expect rejection([slice, ruler, "legend:", "abc", each("    a  ]", "    a  ][b  ]")])
+    == "5:5: this looks like a row of bars, but its first ] has no ["
+  expect rejection([slice, ruler, "legend:", "   [a  ]", " > [b  ]"]).starts_with("5:2: expected")
+  expect rejection([slice, ruler, "legend:", "at = operator[]", "-[Face draw]"]) == "accepted"
+}
+
 test "the legend has to give full names" {
   expect rejection(["legend:", each("ble_s~", "b = ble_s~")])
     == `2:1: the legend's "ble_s~" is itself clipped`

@@ -87,6 +87,7 @@ fn bars_in(text: Str, line: Int, depth: Int, pipes: [Int]) -> List<PlainBar>? {
 
 fn is_legend_entry(entry: Str) -> Bool {
   if entry.starts_with("= ") or entry.ends_with(" =") { return false }
+  if entry.char_list().first_where(c => c is '[' | ']') == ']' { return false }
   name = (entry.cut_text(" = ").1 else entry).trim()
   is_list = name.char_list().first_where(c => c is ',' | '(' | '<') == ','
   undestructed = "::{name}".replace("::~", "::")
@@ -142,6 +143,7 @@ pub fn read(text: Str) -> PlainChart {
       }
 
       depth += 1
+      is_in_legend = false
     } else if content.starts_with("slice:") and not content.starts_with("slice::") {
       if length is not none { fail refused }
       length = duration(content.trim_prefix("slice:"))
