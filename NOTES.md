@@ -5,6 +5,9 @@
   Check it against a chart from a real bug report.
 - **Should an ambiguous name stop the run?** We take "never merged" to mean no. Each such bar is
   reported by itself, with a warning, and the exit code is 0.
+- **Is `~sync` a destructor, or a name that's clipped on the left?** It can't be told from the label.
+  If it fits another name in the legend, we leave it unresolved, since rule 4 says "never". Otherwise
+  it's a destructor. In a label that's clipped elsewhere too, as in `~sy~`, any `~` may be a mark.
 - **Does "charge used" include a routine's callees?** We rank by a routine's own charge, since only
   that adds up to the total, and show the other figure beside it.
 - **Can a current be negative,** as on a charger? We reject it, since it isn't battery use.

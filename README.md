@@ -60,8 +60,10 @@ have the path, and `?` that the path has an unresolved name, so it can't be matc
 - **A bar** is `[name]`, padded with spaces, in the row beneath its caller. Its `[` stands beneath a
   `|` or just after one, and its `]` beneath a `|` or just before one. A bar that straddles two
   callers, reaches outside its caller or has none is rejected.
-- **A clipped name** has `~`, `…` or two or more dots where something was cut out. The `~` that
-  begins a C++ destructor, as in `~Face` or `Face::~Face`, isn't such a mark.
+- **A clipped name** has `~`, `…` or two or more dots where something was cut out. A label
+  such as `~Face` or `Face::~Face` is taken as a C++ destructor, unless it could also be another of
+  the legend's names, such as `drawFace`, clipped. Then it's unresolved, until the legend has a line
+  such as `~Face = ~Face`.
 - **`legend:`** is followed by one full name on each line. A line such as `hr = heart_rate`, with
   spaces around the `=`, says what one label means, whether it's clipped or not.
 - Blank lines and lines that start with `#` are skipped. You can also pass a whole bug report, if its

@@ -1,7 +1,7 @@
 // Reads a whole chart. README.md describes the format.
 import unicode
 import ./calls { Bar, CallTree, Misfit }
-import ./clips { Clip }
+import ./clips
 import ./legend { Legend }
 import ./routines { Naming }
 import ./rows { CurrentRow, Line, Rejected }
@@ -102,7 +102,7 @@ fn Draft.add_to_legend(edit self, line: Line, entry: Str) {
 
   (first, second) = entry.cut_text(" = ")
   name = unicode.trim(second else first)
-  if Clip.read(name) is not none {
+  if clips.is_clipped(name) {
     fail line.rejected("the legend's \"{name}\" is itself clipped")
   }
 

@@ -5,7 +5,7 @@ import unicode
 // "ble_s~" has the parts "ble_s" and "".
 pub type Clip { parts: List<Text> } where parts.size >= 2
 
-// Returns none if the label has no clip mark.
+// Returns none if nothing in the label could be a clip mark.
 pub fn Clip.read(label: Str) -> Clip? {
   var parts = List<Text>(), part_start = 0
   for (offset, c) in unicode.char_indices(label) {
@@ -22,14 +22,26 @@ pub fn Clip.read(label: Str) -> Clip? {
   Clip { parts }
 }
 
-// One dot, as in "draw.part.0", belongs to the name, and so does the ~ of a C++ destructor.
+// One dot, as in "draw.part.0", belongs to the name.
 fn is_mark(before: Str, c: Char, after: Str) -> Bool {
   match c {
-    '…' => true
+    '…' | '~' => true
     '.' => before.ends_with(".") or after.starts_with(".")
-    '~' => after.is_empty() or not (before.is_empty() or before.ends_with("::"))
     else => false
   }
+}
+
+// Says whether the label can't be a full name. "~Face" and "Face::~Face" can, as C++ destructors,
+// though their ~ could also be a mark.
+pub fn is_clipped(label: Str) -> Bool {
+  for (offset, c) in unicode.char_indices(label) {
+    (before, after) = (label[..offset], label[offset + c.utf8_size()..])
+    could_begin_destructor =
+      c == '~' and not after.is_empty() and (before.is_empty() or before.ends_with("::"))
+    if is_mark(before, c, after) and not could_begin_destructor { return true }
+  }
+
+  false
 }
 
 // Says whether `name` could have been clipped to this. Each mark stands for at least one character.

@@ -12,7 +12,13 @@ test "each way of clipping a name is recognized" {
 }
 
 test "a destructor and a name with single dots are whole" {
-  expect Clip.read(each("draw", "draw.part.0", "~Face", "Face::~Face")) is none
+  expect not is_clipped(each("draw", "draw.part.0", "~Face", "Face::~Face"))
+  expect Clip.read(each("draw", "draw.part.0")) is none
+}
+
+test "a ~ where a destructor's would be may still be a mark" {
+  expect fits(each("~sync", "~sy~", "ble::~nc"), "ble::sync")
+  expect is_clipped(each("~", "Face::~", "~Fa~", "Face:~Face"))
 }
 
 test "a name has to have every part, with something in place of each mark" {

@@ -16,15 +16,24 @@ pub fn Legend.add(edit self, key: Str?, name: Str) {
   if key is some(label) { @keys.get_or_insert(label, Set()).add(name) }
 }
 
-// Says whether the label is a routine's full name as it stands.
+// Says whether the label could be a routine's full name as it stands.
 pub fn Legend.is_full_name(self, label: Str) -> Bool {
-  not @keys.has(label) and Clip.read(label) is none
+  not @keys.has(label) and not clips.is_clipped(label)
 }
 
 // `drawn` has the names that the chart's bars spell out in full. A clipped label is never expanded
 // to one that the legend lacks, but it could have come from one, which makes it ambiguous.
 pub fn Legend.meaning(self, label: Str, drawn: [Text]) -> Meaning {
-  claim if @is_full_name(label) { result is :certain(name) and name == label }
+  // A full name stands for itself, unless it could also be another of the legend's names, clipped.
+  claim if @is_full_name(label) {
+    (if result is :certain(name) { name == label })
+      and (result is :certain(_))
+        == if Clip.read(label) is some(clip) {
+          every other in @names { other == label or not clip.fits(other) }
+        } else {
+          true
+        }
+  }
 
   // A key means what the legend says, unless it says two things.
   claim if @keys.get(label) is some(given) {
@@ -32,7 +41,7 @@ pub fn Legend.meaning(self, label: Str, drawn: [Text]) -> Meaning {
   }
 
   // A clipped label is expanded just when it fits a name in the legend, and no other known name.
-  claim if not @keys.has(label) and Clip.read(label) is some(clip) {
+  claim if not @keys.has(label) and clips.is_clipped(label) and Clip.read(label) is some(clip) {
     if result is :certain(name) {
       @names.has(name) and is_only_fit(clip, name, @names, drawn)
     } else {
@@ -47,6 +56,11 @@ pub fn Legend.meaning(self, label: Str, drawn: [Text]) -> Meaning {
 
   clip = Clip.read(label) else return :certain(label)
   listed = @names.filter(name => clip.fits(name)).keys()
+  if not clips.is_clipped(label) {
+    others = listed.filter(name => name != label)
+    return if others.is_empty() { :certain(label) } else { :ambiguous([Text(label)] + others) }
+  }
+
   if listed.is_empty() { return :unlisted }
 
   rivals = drawn.filter(name => clip.fits(name) and not @names.has(name))

@@ -20,6 +20,16 @@ test "a clipped name that fits two is ambiguous, even if the legend has only one
   expect sample().meaning("dr~", ["drain"]) == :ambiguous(["draw_face", "drain"])
 }
 
+test "a destructor is ambiguous only if it could be one of the legend's other names, clipped" {
+  var legend = sample()
+  legend.add(none, "~Face")
+  expect legend.meaning("~Face", []) == :certain("~Face")
+  expect legend.meaning("~Timer", []) == :certain("~Timer")
+  expect legend.meaning("~sync", []) == :ambiguous(["~sync", "ble_sync"])
+  legend.add("~sync", "~sync")
+  expect legend.meaning("~sync", []) == :certain("~sync")
+}
+
 test "only the legend expands a name" { expect sample().meaning("gps~", ["gps_fix"]) == :unlisted }
 
 test "a key settles a clipped name, unless it's given two meanings" {
