@@ -1,5 +1,5 @@
 // Decides which routine a bar's label stands for.
-import ./clips { Clip }
+import ./clips { Clip, could_be }
 
 // `ambiguous` holds the names that the label could stand for.
 pub type Meaning = certain(Text) | ambiguous(List<Text>) | unlisted
@@ -28,11 +28,7 @@ pub fn Legend.meaning(self, label: Str, drawn: [Text]) -> Meaning {
   claim if @is_full_name(label) {
     (if result is :certain(name) { name == label })
       and (result is :certain(_))
-        == if Clip.read(label) is some(clip) {
-          every other in @names { other == label or not clip.fits(other) }
-        } else {
-          true
-        }
+        == every other in @names { other == label or not could_be(label, other) }
   }
 
   // A key means what the legend says, unless it says two things.
@@ -41,11 +37,11 @@ pub fn Legend.meaning(self, label: Str, drawn: [Text]) -> Meaning {
   }
 
   // A clipped label is expanded just when it fits a name in the legend, and no other known name.
-  claim if not @keys.has(label) and clips.is_clipped(label) and Clip.read(label) is some(clip) {
+  claim if not @keys.has(label) and clips.is_clipped(label) {
     if result is :certain(name) {
-      @names.has(name) and is_only_fit(clip, name, @names, drawn)
+      @names.has(name) and is_only_fit(label, name, @names, drawn)
     } else {
-      every name in @names { not is_only_fit(clip, name, @names, drawn) }
+      every name in @names { not is_only_fit(label, name, @names, drawn) }
     }
   }
 
@@ -54,7 +50,14 @@ pub fn Legend.meaning(self, label: Str, drawn: [Text]) -> Meaning {
     return if names.size == 1 { :certain(names[0]) } else { :ambiguous(names) }
   }
 
-  clip = Clip.read(label) else return :certain(label)
+  clip = Clip.read(label) else {
+    prove every other in @names { other == label or not could_be(label, other) } by {
+      clips.unmarked_is_itself(label, other)
+    }
+
+    return :certain(label)
+  }
+
   listed = @names.filter(name => clip.fits(name)).keys()
   if not clips.is_clipped(label) {
     others = listed.filter(name => name != label)
@@ -71,8 +74,8 @@ pub fn Legend.meaning(self, label: Str, drawn: [Text]) -> Meaning {
   }
 }
 
-spec fn is_only_fit(clip: Clip, name: Text, listed: Set<Text>, drawn: [Text]) -> Bool {
-  clip.fits(name)
-    and (every other in listed { other == name or not clip.fits(other) })
-    and (every other in drawn { other == name or not clip.fits(other) })
+spec fn is_only_fit(label: Str, name: Text, listed: Set<Text>, drawn: [Text]) -> Bool {
+  could_be(label, name)
+    and (every other in listed { other == name or not could_be(label, other) })
+    and (every other in drawn { other == name or not could_be(label, other) })
 }
