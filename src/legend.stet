@@ -1,24 +1,40 @@
 // Decides which routine a bar's label stands for.
-import ./clips { Clip, could_be }
+import ./clips { Clip, could_be, is_clipped }
 
 // `ambiguous` holds the names that the label could stand for.
 pub type Meaning = certain(Text) | ambiguous(List<Text>) | unlisted
 
 pub type Legend {
-  names: Set<Text> = Set(),
-  keys: Map<Text, Set<Text>> = Map(),  // from lines such as "hr = heart_rate"
+  pub readonly names: Set<Text> = Set(),
+  pub readonly keys: Map<Text, Set<Text>> = Map(),  // from lines such as "hr = heart_rate"
 }
 
 pub fn Legend.new() -> Legend { Legend {} }
 
 pub fn Legend.add(edit self, key: Str?, name: Str) {
+  // Nothing is forgotten, since a name that's lost could make an ambiguous label look certain.
+  claim every other: Text {
+    @names.has(other) == (other == name or (old @names).has(other))
+  }
+
+  claim every label: Text {
+    every other: Text {
+      @says(label, other) == ((key == label and other == name) or (old self).says(label, other))
+    }
+  }
+
   @names.add(name)
   if key is some(label) { @keys.get_or_insert(label, Set()).add(name) }
 }
 
+// Says whether the legend has the line "label = name".
+pub spec fn Legend.says(self, label: Text, name: Text) -> Bool {
+  @keys.get(label) is some(given) and given.has(name)
+}
+
 // Says whether the label could be a routine's full name as it stands.
 pub fn Legend.is_full_name(self, label: Str) -> Bool {
-  not @keys.has(label) and not clips.is_clipped(label)
+  not @keys.has(label) and not is_clipped(label)
 }
 
 // `drawn` has the names that the chart's bars spell out in full. A clipped label is never expanded
@@ -37,13 +53,15 @@ pub fn Legend.meaning(self, label: Str, drawn: [Text]) -> Meaning {
   }
 
   // A clipped label is expanded just when it fits a name in the legend, and no other known name.
-  claim if not @keys.has(label) and clips.is_clipped(label) {
+  claim if not @keys.has(label) and is_clipped(label) {
     if result is :certain(name) {
       @names.has(name) and is_only_fit(label, name, @names, drawn)
     } else {
       every name in @names { not is_only_fit(label, name, @names, drawn) }
     }
   }
+
+  claim if result is :certain(name) { @leaves_no_doubt(label, name, drawn) }
 
   if @keys.get(label) is some(given) {
     names = given.keys()
@@ -59,7 +77,7 @@ pub fn Legend.meaning(self, label: Str, drawn: [Text]) -> Meaning {
   }
 
   listed = @names.filter(name => clip.fits(name)).keys()
-  if not clips.is_clipped(label) {
+  if not is_clipped(label) {
     others = listed.filter(name => name != label)
     return if others.is_empty() { :certain(label) } else { :ambiguous([Text(label)] + others) }
   }
@@ -71,6 +89,16 @@ pub fn Legend.meaning(self, label: Str, drawn: [Text]) -> Meaning {
     :certain(listed[0])
   } else {
     :ambiguous(listed + rivals)
+  }
+}
+
+// Says whether a bar with this label can only be the routine `name`, in a chart with these labels.
+pub spec fn Legend.leaves_no_doubt(self, label: Str, name: Text, labels: [Text]) -> Bool {
+  if @keys.get(label) is some(given) { return given.has(name) and given.size == 1 }
+  if any other in @names { other != name and could_be(label, other) } { return false }
+  if not is_clipped(label) { return name == label }
+  could_be(label, name) and every other in labels {
+    other == name or not could_be(label, other) or @keys.has(other) or is_clipped(other)
   }
 }
 

@@ -24,11 +24,25 @@ pub fn identify(calls: [Call], legend: Legend) -> Naming {
     if legend.meaning(call.bar.label, full_names(calls, legend)) is :certain(name) {
       result.routines[at] == :named(name)
     } else {
-      result.routines[at] is :unresolved(_, _)
+      result.routines[at] == :unresolved(call.bar.label, call.bar.place)
     }
   }
 
-  lookups = look_up(calls, legend, full_names(calls, legend))
+  // A bar is never given a name while it could be another routine.
+  claim every at, call in calls {
+    if result.routines[at] is :named(name) {
+      legend.leaves_no_doubt(call.bar.label, name, calls.map(other => other.bar.label))
+    }
+  }
+
+  drawn = full_names(calls, legend)
+  lookups = look_up(calls, legend, drawn)
+  prove every call in calls {
+    if lookups.get(call.bar.label) is some(lookup) and lookup.meaning is :certain(name) {
+      legend.leaves_no_doubt(call.bar.label, name, calls.map(other => other.bar.label))
+    }
+  }
+
   Naming {
     routines: calls.map(call => routine_of(call.bar, lookups[call.bar.label].meaning)),
     warnings: lookups.filter_map((label, lookup) => warning_for(label, lookup)),
@@ -40,6 +54,9 @@ data Lookup { first_place: Place, meaning: Meaning }
 // Finding a label's meaning reads every known name, so it's only done once for each label.
 fn look_up(calls: [Call], legend: Legend, drawn: [Text]) -> Map<Text, Lookup> {
   claim every label, lookup in result { lookup.meaning == legend.meaning(label, drawn) }
+  claim every label, lookup in result {
+    if lookup.meaning is :certain(name) { legend.leaves_no_doubt(label, name, drawn) }
+  }
 
   var lookups = Map<Text, Lookup>()
   for call in calls {
@@ -56,6 +73,14 @@ fn routine_of(bar: Bar, meaning: Meaning) -> Routine {
 }
 
 fn full_names(calls: [Call], legend: Legend) -> List<Text> {
+  claim every call in calls {
+    if legend.is_full_name(call.bar.label) { result.has(call.bar.label) }
+  }
+
+  claim every name in result {
+    legend.is_full_name(name) and any call in calls { call.bar.label == name }
+  }
+
   Set.of(calls.map(call => call.bar.label)).filter(label => legend.is_full_name(label)).keys()
 }
 
