@@ -32,6 +32,43 @@ fn Accounts.open(edit self, account: Account) -> Size {
   @list.size - 1
 }
 
+// Lists the calls in an account, where `numbers` gives the account of each call.
+pub spec fn calls_in(numbers: [Size], account: Int) -> [Int] {
+  claim every call, number in numbers { result.has(call) == (number == account) }
+
+  range_list(0, numbers.size).filter(call => numbers[call] == account)
+}
+
+// Returns each account's first call, or none if it has no calls.
+pub fn first_calls(numbers: [Size], account_count: Size) -> List<Size?> {
+  claim result.size == account_count
+  claim every call, number in numbers {
+    number < account_count and result[number] is some(first) and first <= call
+  }
+
+  claim every account, first in result {
+    if first is some(call) { call < numbers.size and numbers[call] == account }
+  }
+
+  var firsts: List<Size?> = List.filled(account_count, none)
+  for call, number in numbers {
+    invariant every done in 0..call {
+      numbers[done] < account_count and firsts[numbers[done]] is some(first) and first <= done
+    }
+
+    if firsts[number] is none { firsts[number] = call }
+  }
+
+  firsts
+}
+
+// Says whether two of a chart's calls are known to be of the same routine.
+pub spec fn is_same_routine(routines: [Routine], i: Int, j: Int) -> Bool {
+  0 <= i < routines.size
+    and 0 <= j < routines.size
+    and (i == j or (routines[i] is :named(_) and routines[i] == routines[j]))
+}
+
 // `numbers` gives the account of each call.
 pub data ByRoutine { accounts: Accounts, numbers: List<Size> }
 
@@ -42,11 +79,8 @@ pub fn by_routine(routines: [Routine]) -> ByRoutine {
   }
 
   // Two calls share an account just when they're known to be the same routine.
-  claim every j in 0..routines.size {
-    every i in 0..j {
-      (result.numbers[i] == result.numbers[j])
-        == (routines[i] is :named(_) and routines[i] == routines[j])
-    }
+  claim every i, left in result.numbers {
+    every j, right in result.numbers { (left == right) == is_same_routine(routines, i, j) }
   }
 
   var accounts = Accounts(), numbers = List<Size>()
@@ -141,4 +175,12 @@ proof fn same_account_is_same_path(
   if a.tree.calls[i].caller is some(above_i) and b.tree.calls[j].caller is some(above_j) {
     same_account_is_same_path(accounts, known, a, in_a, above_i, b, in_b, above_j)
   }
+}
+
+// There's a row for each account, so a test that picks out one account picks out one row.
+pub proof fn only_one<T: Exact>(rows: [T], account: Int, f: fn(T) -> Bool) {
+  require 0 <= account < rows.size, every number, row in rows { f(row) == (number == account) }
+  claim rows.count(f) == 1
+
+  prove rows[..account].count(f) == 0 and rows[account + 1..].count(f) == 0
 }

@@ -1,4 +1,7 @@
 // Charges each time slice to the call that's responsible for it.
+part proofs/ledger
+
+import ./accounts { calls_in }
 import ./calls { Call }
 import ./chart { Chart }
 import ./units { Charge }
@@ -12,6 +15,24 @@ spec fn is_payer(calls: [Call], slice: Int, payer: Size?) -> Bool {
   } else {
     every call in calls { not call.bar.is_active(slice) }
   }
+}
+
+// The charge of the slices where the deepest active call is one of the group.
+pub spec fn own_charge(chart: Chart, group: [Int]) -> Int {
+  range_list(0, chart.charges.size).sum(slice => {
+    is_theirs = any call in 0..chart.tree.calls.size {
+      group.has(call) and is_payer(chart.tree.calls, slice, call)
+    }
+
+    if is_theirs { chart.charges[slice] } else { 0 }
+  })
+}
+
+// The charge of the slices where no call is active.
+pub spec fn idle_charge(chart: Chart) -> Int {
+  range_list(0, chart.charges.size).sum(slice => {
+    if is_payer(chart.tree.calls, slice, none) { chart.charges[slice] } else { 0 }
+  })
 }
 
 // Returns the call that pays for each slice, or none for a slice that's idle.
@@ -31,39 +52,54 @@ pub fn payers(chart: Chart) -> List<Size?> {
 // `balances` has a charge for each account.
 pub data Ledger { balances: List<Charge>, idle: Charge }
 
-// Adds up the slices that are billed to an account, or to idle if it's none.
-pub spec fn billed(charges: [Charge], bills: [Size?], account: Int?) -> Int {
-  range_list(0, charges.size).sum(slice => {
-    if bills.get(slice) is some(bill) and bill == account { charges[slice] } else { 0 }
-  })
-}
+// `numbers` gives each call's account.
+pub fn settle(chart: Chart, numbers: [Size], account_count: Size) -> Ledger {
+  require numbers.size == chart.tree.calls.size
 
-// Returns the account that each slice is billed to. `accounts` gives each call's.
-pub fn bills(chart: Chart, accounts: [Size]) -> List<Size?> {
-  claim result.size == chart.charges.size
-  claim every slice, payer in payers(chart) {
-    if payer is some(call) { result[slice] == accounts[call] } else { result[slice] is none }
-  }
-
-  payers(chart).map(payer => payer.map(call => accounts[call]))
-}
-
-pub fn settle(chart: Chart, accounts: [Size], account_count: Size) -> Ledger {
   claim result.balances.size == account_count
   claim every account, balance in result.balances {
-    balance == billed(chart.charges, bills(chart, accounts), account)
+    balance == own_charge(chart, calls_in(numbers, account))
   }
 
-  claim result.idle == billed(chart.charges, bills(chart, accounts), none)
+  claim result.idle == idle_charge(chart)
 
   // No charge is lost, and none is counted twice.
   claim result.balances.sum() + result.idle == chart.charges.sum()
 
+  paying = payers(chart)
+  bills = paying.map(payer => payer.map(call => numbers[call]))
+  ledger = add_up(chart.charges, bills, account_count)
+  proof billed_is_idle(chart, numbers, paying, bills)
+  prove every account in 0..account_count {
+    billed(chart.charges, bills, account) == own_charge(chart, calls_in(numbers, account))
+  } by {
+    billed_is_own(chart, numbers, paying, bills, account)
+  }
+
+  ledger
+}
+
+// `bills` gives the account that each slice is billed to.
+fn add_up(charges: [Charge], bills: [Size?], account_count: Size) -> Ledger {
+  require bills.size == charges.size
+
+  claim result.balances.size == account_count
+  claim every account, balance in result.balances { balance == billed(charges, bills, account) }
+  claim result.idle == billed(charges, bills, none)
+  claim result.balances.sum() + result.idle == charges.sum()
+
   var balances = List.filled(account_count, Charge(0)), idle = Charge(0)
-  for slice, bill in bills(chart, accounts) {
-    charge = chart.charges[slice]
+  for slice, bill in bills {
+    charge = charges[slice]
     if bill is some(account) { balances[account] += charge } else { idle += charge }
   }
 
   Ledger { balances, idle }
+}
+
+// Adds up the slices that are billed to an account, or to idle if it's none.
+spec fn billed(charges: [Charge], bills: [Size?], account: Int?) -> Int {
+  range_list(0, charges.size).sum(slice => {
+    if bills.get(slice) is some(bill) and bill == account { charges[slice] } else { 0 }
+  })
 }
