@@ -1,4 +1,6 @@
 // Ranks a chart's routines by the charge that they used.
+part proofs/ranking
+
 import ./accounts { calls_in, is_same_routine }
 import ./chart { Chart }
 import ./ledger { idle_charge, own_charge }
@@ -75,27 +77,83 @@ spec fn calls_of(chart: Chart, row: Row) -> [Int] {
 spec fn is_true_of(chart: Chart, row: Row) -> Bool {
   chart.naming.routines.get(row.first_call) == row.routine
     and row.own == own_charge(chart, calls_of(chart, row))
+    and row.with_callees == active_charge(chart, calls_of(chart, row))
+    and row.calls == calls_of(chart, row).size
+}
+
+// The charge of the slices where any of the group's calls is active.
+spec fn active_charge(chart: Chart, group: [Int]) -> Int {
+  range_list(0, chart.charges.size).sum(slice => {
+    is_active = any at, call in chart.tree.calls { group.has(at) and call.bar.is_active(slice) }
+    if is_active { chart.charges[slice] } else { 0 }
+  })
 }
 
 // `counted_to` is where the slices that are in `charge` end.
 data Activity { calls: Size = 0, charge: Charge = 0, counted_to: Size = 0 }
 
+// A call of an account's routine, in the slices start..end.
+data Visit { account: Size, start: Size, end: Size } where start < end
+
 fn activities(chart: Chart, numbers: [Size], count: Size) -> List<Activity> {
+  require numbers.size == chart.tree.calls.size
+
+  claim result.size == count
+  claim every account, activity in result {
+    activity.calls == calls_in(numbers, account).size
+      and activity.charge == active_charge(chart, calls_in(numbers, account))
+  }
+
   var visits = List.filled_by(numbers.size, call => {
-    (chart.tree.calls[call].bar.start, chart.tree.calls[call].bar.end, numbers[call])
+    bar = chart.tree.calls[call].bar
+    Visit { account: numbers[call], start: bar.start, end: bar.end }
   })
 
-  // A stable sort keeps a caller ahead of a callee that starts with it.
-  visits.sort_by(((start, _, _)) => start)
+  spec unsorted = visits
+  visits.sort_by(visit => visit.start)
+  found = tally(chart.charges, visits, count)
+  prove every account in 0..count {
+    visits.count(visit => visit.account == account) == calls_in(numbers, account).size
+      and visited_charge(chart.charges, visits, account, chart.charges.size)
+        == active_charge(chart, calls_in(numbers, account))
+  } by {
+    visits_are_calls(chart, numbers, unsorted, visits, account)
+  }
+
+  found
+}
+
+fn tally(charges: [Charge], visits: [Visit], count: Size) -> List<Activity> {
+  proved require every j in 0..visits.size {
+    every i in 0..j { visits[i].start <= visits[j].start }
+  }
+
+  claim result.size == count
+  claim every account, activity in result { is_tally(activity, charges, visits, account) }
+
   var found = List.filled(count, Activity {})
-  for (start, end, number) in visits {
-    edit activity = found[number]
+  for at, visit in visits {
+    invariant found.size == count
+    invariant every account, activity in found {
+      is_tally(activity, charges, visits[..at], account)
+    }
+
+    spec before = found
+    edit activity = found[visit.account]
     activity.calls += 1
 
-    // The slices of a recursive call were counted with the outer one.
-    if start < activity.counted_to { continue }
-    activity.charge += chart.charges[start..end].sum()
-    activity.counted_to = end
+    // The slices of a recursive call are only counted once.
+    if visit.end > activity.counted_to {
+      activity.charge += charges[max(visit.start, activity.counted_to)..visit.end].sum()
+      activity.counted_to = visit.end
+    }
+
+    prove every account in 0..count {
+      is_tally(found[account], charges, visits[..at + 1], account)
+    } by {
+      one_more_visit(before[account], found[account], charges, visits[..at], visit, account)
+      prove identical(visits[..at + 1], visits[..at] + [visit])
+    }
   }
 
   found
