@@ -1,4 +1,6 @@
 // Decides which calls are added together. This is the only place where calls are merged.
+part proofs/accounts
+
 import ./chart { Chart }
 import ./routines { Routine }
 
@@ -18,7 +20,7 @@ pub fn Accounts.new() -> Accounts { Accounts { list: [], numbers: Map() } }
 // Returns the account's number, and adds the account if it's new.
 fn Accounts.open(edit self, account: Account) -> Size {
   claim result < @list.size and @list[result] == account
-  claim @list == old @list or @list == old @list + [account]
+  claim @list == old @list or (@list == old @list + [account] and result == (old @list).size)
 
   // An unresolved routine is always new, even if another chart has its label in the same place.
   claim if account.routine is :unresolved(_, _) { result == (old @list).size }
@@ -95,6 +97,11 @@ pub fn by_path(before: Chart, after: Chart) -> ByPath {
   claim is_filed(before, result.before, result.accounts.list)
   claim is_filed(after, result.after, result.accounts.list)
 
+  claim is_grouped(before, result.before) and is_grouped(after, result.after)
+  claim every number in 0..result.accounts.list.size {
+    result.before.has(number) or result.after.has(number)
+  }
+
   // Calls in the two charts are matched just when their whole paths are known to be the same.
   claim every i, left in result.before {
     every j, right in result.after { (left == right) == is_same_path(before, i, after, j) }
@@ -110,11 +117,24 @@ pub fn by_path(before: Chart, after: Chart) -> ByPath {
     same_account_is_same_path(accounts, known, before, in_before, i, after, in_after, j)
   }
 
+  prove every i, left in in_before {
+    every j, right in in_before { (left == right) == shares_path(before, i, j) }
+  } by {
+    same_account_shares_path(accounts, before, in_before, i, j)
+  }
+
+  prove every i, left in in_after {
+    every j, right in in_after { (left == right) == shares_path(after, i, j) }
+  } by {
+    same_account_shares_path(accounts, after, in_after, i, j)
+  }
+
   ByPath { accounts, before: in_before, after: in_after }
 }
 
 fn Accounts.open_paths(edit self, chart: Chart) -> List<Size> {
-  claim is_filed(chart, result, @list)
+  claim is_filed(chart, result, @list) and are_kept_apart(chart, result)
+  claim every number in (old @list).size..@list.size { result.has(number) }
   claim (old @list).size <= @list.size and every at, account in old @list { @list[at] == account }
   claim every call, number in result {
     if chart.naming.routines[call] is :unresolved(_, _) { number >= (old @list).size }
@@ -130,7 +150,7 @@ fn Accounts.open_paths(edit self, chart: Chart) -> List<Size> {
 }
 
 // Says whether each call's account has its routine, and its caller's account.
-spec fn is_filed(chart: Chart, numbers: [Size], accounts: [Account]) -> Bool {
+pub spec fn is_filed(chart: Chart, numbers: [Size], accounts: [Account]) -> Bool {
   numbers.size == chart.tree.calls.size and every at, number in numbers {
     number < accounts.size
       and accounts[number].routine == chart.naming.routines[at]
@@ -139,7 +159,7 @@ spec fn is_filed(chart: Chart, numbers: [Size], accounts: [Account]) -> Bool {
 }
 
 // Says whether call i of one chart and call j of another have the same full names, up to the top.
-spec fn is_same_path(a: Chart, i: Size, b: Chart, j: Size) -> Bool {
+pub spec fn is_same_path(a: Chart, i: Size, b: Chart, j: Size) -> Bool {
   decreases i
 
   if i >= a.tree.calls.size or j >= b.tree.calls.size { return false }
@@ -152,28 +172,22 @@ spec fn is_same_path(a: Chart, i: Size, b: Chart, j: Size) -> Bool {
   }
 }
 
-// `known` is the number of accounts that there were before the second chart was filed.
-proof fn same_account_is_same_path(
-  accounts: Accounts,
-  known: Int,
-  a: Chart,
-  in_a: [Size],
-  i: Size,
-  b: Chart,
-  in_b: [Size],
-  j: Size,
-) {
-  require is_filed(a, in_a, accounts.list), is_filed(b, in_b, accounts.list)
-  require i < in_a.size, j < in_b.size, every number in in_a { number < known }
-  require every call, number in in_b {
-    if b.naming.routines[call] is :unresolved(_, _) { number >= known }
-  }
-
-  claim (in_a[i] == in_b[j]) == is_same_path(a, i, b, j)
+// The same for two calls in one chart, where their paths may also meet at one unresolved bar.
+pub spec fn shares_path(chart: Chart, i: Size, j: Size) -> Bool {
   decreases i
 
-  if a.tree.calls[i].caller is some(above_i) and b.tree.calls[j].caller is some(above_j) {
-    same_account_is_same_path(accounts, known, a, in_a, above_i, b, in_b, above_j)
+  if not is_same_routine(chart.naming.routines, i, j) { return false }
+  match (chart.tree.calls[i].caller, chart.tree.calls[j].caller) {
+    (some(above_i), some(above_j)) => shares_path(chart, above_i, above_j)
+    (none, none) => true
+    else => false
+  }
+}
+
+// Says whether two of the chart's calls share an account just when they share a path.
+pub spec fn is_grouped(chart: Chart, numbers: [Size]) -> Bool {
+  numbers.size == chart.tree.calls.size and every i, left in numbers {
+    every j, right in numbers { (left == right) == shares_path(chart, i, j) }
   }
 }
 

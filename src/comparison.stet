@@ -1,7 +1,9 @@
 // Compares the charge that each call path used in two charts.
-import ./accounts { Account }
+part proofs/comparison
+
+import ./accounts { Account, calls_in, is_grouped, is_same_path, shares_path }
 import ./chart { Chart }
-import ./ledger
+import ./ledger { idle_charge, own_charge }
 import ./units { Charge }
 
 pub data Pair { before: Charge, after: Charge }
@@ -9,12 +11,12 @@ pub data Pair { before: Charge, after: Charge }
 pub fn Pair.change(self) -> Charge { @after - @before }
 
 // A path is comparable unless it has an unresolved name, when the other chart may or may not have
-// it.
+// it. `first_before` and `first_after` are its first call in each chart, if it has any there.
 pub data Row {
   account: Size,
   own: Pair,
-  is_in_before: Bool,
-  is_in_after: Bool,
+  first_before: Size?,
+  first_after: Size?,
   is_comparable: Bool,
 }
 
@@ -24,21 +26,64 @@ pub fn compare(before: Chart, after: Chart) -> Comparison {
   claim result.total.before == before.charges.sum() and result.total.after == after.charges.sum()
   claim result.rows.sum(row => row.own.before) + result.idle.before == result.total.before
   claim result.rows.sum(row => row.own.after) + result.idle.after == result.total.after
+  claim result.idle.before == idle_charge(before) and result.idle.after == idle_charge(after)
+  claim every row in result.rows {
+    is_own_charge(before, row.first_before, row.own.before)
+      and is_own_charge(after, row.first_after, row.own.after)
+  }
+
+  // Each call is in exactly one row.
+  claim every call in 0..before.tree.calls.size {
+    result.rows.count(row => is_on_path(before, row.first_before, call)) == 1
+  }
+
+  claim every call in 0..after.tree.calls.size {
+    result.rows.count(row => is_on_path(after, row.first_after, call)) == 1
+  }
+
+  claim every row in result.rows { is_matched(before, after, row) }
 
   grouped = accounts.by_path(before, after)
   count = grouped.accounts.list.size
   earlier = ledger.settle(before, grouped.before, count)
   later = ledger.settle(after, grouped.after, count)
-  in_before = Set.of(grouped.before)
-  in_after = Set.of(grouped.after)
+  in_before = accounts.first_calls(grouped.before, count)
+  in_after = accounts.first_calls(grouped.after, count)
   is_resolved = resolved_paths(grouped.accounts.list)
   var rows = List.filled_by(count, account => Row {
     account,
     own: Pair { before: earlier.balances[account], after: later.balances[account] },
-    is_in_before: in_before.has(account),
-    is_in_after: in_after.has(account),
+    first_before: in_before[account],
+    first_after: in_after[account],
     is_comparable: is_resolved[account],
   })
+
+  prove every account, row in rows {
+    is_first(grouped.before, account, row.first_before)
+      and is_first(grouped.after, account, row.first_after)
+  }
+
+  prove every account, row in rows {
+    is_own_charge(before, row.first_before, row.own.before)
+      and is_own_charge(after, row.first_after, row.own.after)
+  } by {
+    account_is_path(before, grouped.before, account, row.first_before)
+    account_is_path(after, grouped.after, account, row.first_after)
+  }
+
+  prove every call, account in grouped.before {
+    rows.count(row => is_on_path(before, row.first_before, call)) == 1
+  } by {
+    accounts.only_one(rows, account, row => is_on_path(before, row.first_before, call))
+  }
+
+  prove every call, account in grouped.after {
+    rows.count(row => is_on_path(after, row.first_after, call)) == 1
+  } by {
+    accounts.only_one(rows, account, row => is_on_path(after, row.first_after, call))
+  }
+
+  prove every row in rows { is_matched(before, after, row) }
 
   rows.sort_by(row => (not row.is_comparable, -row.own.change().abs()))
   Comparison {
@@ -46,6 +91,27 @@ pub fn compare(before: Chart, after: Chart) -> Comparison {
     rows,
     idle: Pair { before: earlier.idle, after: later.idle },
     total: Pair { before: before.charges.sum(), after: after.charges.sum() },
+  }
+}
+
+// Says whether a call has the path whose first call is `first`.
+spec fn is_on_path(chart: Chart, first: Size?, call: Int) -> Bool {
+  first is some(at) and 0 <= call < chart.tree.calls.size and shares_path(chart, at, call)
+}
+
+// Says whether `charge` is that of the slices where the deepest call has that path.
+spec fn is_own_charge(chart: Chart, first: Size?, charge: Charge) -> Bool {
+  charge == own_charge(
+    chart,
+    range_list(0, chart.tree.calls.size).filter(call => is_on_path(chart, first, call)),
+  )
+}
+
+// Says whether the row has some call, and pairs calls just when their whole paths are the same.
+spec fn is_matched(before: Chart, after: Chart, row: Row) -> Bool {
+  first = row.first_before else return row.first_after is not none
+  every call in 0..after.tree.calls.size {
+    is_on_path(after, row.first_after, call) == is_same_path(before, first, after, call)
   }
 }
 

@@ -39,8 +39,8 @@ pub fn comparison_table(compared: Comparison) -> Text {
   var lines: List<List<Text>> = [["before µC", "after µC", "change", "call path"]]
   for at, row in compared.rows {
     lines.push([
-      if row.is_in_before { figures[at].before } else { "-" },
-      if row.is_in_after { figures[at].after } else { "-" },
+      if row.first_before is not none { figures[at].before } else { "-" },
+      if row.first_after is not none { figures[at].after } else { "-" },
       if row.is_comparable { figures[at].change } else { "?" },
       compared.path(row),
     ])

@@ -1,0 +1,25 @@
+// Why the figures for an account are those of a call path.
+part of comparison
+
+// Says whether `first` is one of the account's calls, or is none and the account has no calls.
+spec fn is_first(numbers: [Size], account: Int, first: Size?) -> Bool {
+  if first is some(call) {
+    numbers.get(call) == account
+  } else {
+    every number in numbers { number != account }
+  }
+}
+
+proof fn account_is_path(chart: Chart, numbers: [Size], account: Int, first: Size?) {
+  require is_grouped(chart, numbers), is_first(numbers, account, first)
+  claim identical(
+    calls_in(numbers, account),
+    range_list(0, chart.tree.calls.size).filter(call => is_on_path(chart, first, call)),
+  )
+
+  filter_same(
+    range_list(0, numbers.size),
+    call => numbers[call] == account,
+    call => is_on_path(chart, first, call),
+  )
+}
