@@ -10,6 +10,11 @@ pub data Account { routine: Routine, caller: Size? = none }
 pub type Accounts { pub readonly list: List<Account>, numbers: Map<Account, Size> }
   claim every account, number in @numbers { number < @list.size and @list[number] == account }
 
+  // A caller's account comes before its callees'.
+  claim every number, account in @list {
+    if account.caller is some(caller) { caller < number }
+  }
+
   // A named routine never has two accounts that are alike.
   claim every number, account in @list {
     if account.routine is :named(_) { @numbers.get(account) == number }
@@ -19,6 +24,8 @@ pub fn Accounts.new() -> Accounts { Accounts { list: [], numbers: Map() } }
 
 // Returns the account's number, and adds the account if it's new.
 fn Accounts.open(edit self, account: Account) -> Size {
+  require if account.caller is some(caller) { caller < @list.size }
+
   claim result < @list.size and @list[result] == account
   claim @list == old @list or (@list == old @list + [account] and result == (old @list).size)
 

@@ -1,9 +1,10 @@
 // Compares the charge that each call path used in two charts.
 part proofs/comparison
 
-import ./accounts { Account, calls_in, is_grouped, is_same_path, shares_path }
+import ./accounts { Account, calls_in, is_filed, is_grouped, is_same_path, shares_path }
 import ./chart { Chart }
 import ./ledger { idle_charge, own_charge }
+import ./routines { Routine }
 import ./units { Charge }
 
 pub data Pair { before: Charge, after: Charge }
@@ -42,6 +43,13 @@ pub fn compare(before: Chart, after: Chart) -> Comparison {
   }
 
   claim every row in result.rows { is_matched(before, after, row) }
+  claim every row in result.rows {
+    is_labeled(before, row.first_before, result.accounts, row)
+      and is_labeled(after, row.first_after, result.accounts, row)
+  }
+
+  // The largest change comes first, and the paths that can't be compared come last.
+  claim every i in 1..result.rows.size { may_precede(result.rows[i - 1], result.rows[i]) }
 
   grouped = accounts.by_path(before, after)
   count = grouped.accounts.list.size
@@ -84,6 +92,18 @@ pub fn compare(before: Chart, after: Chart) -> Comparison {
   }
 
   prove every row in rows { is_matched(before, after, row) }
+  prove every row in rows {
+    is_labeled(before, row.first_before, grouped.accounts.list, row)
+      and is_labeled(after, row.first_after, grouped.accounts.list, row)
+  } by {
+    if row.first_before is some(call) {
+      filed_under_path(before, grouped.before, grouped.accounts.list, call)
+    }
+
+    if row.first_after is some(call) {
+      filed_under_path(after, grouped.after, grouped.accounts.list, call)
+    }
+  }
 
   rows.sort_by(row => (not row.is_comparable, -row.own.change().abs()))
   Comparison {
@@ -115,8 +135,47 @@ spec fn is_matched(before: Chart, after: Chart, row: Row) -> Bool {
   }
 }
 
+// Says whether the row is shown with that call's path, and is compared just if it has no doubtful
+// name.
+spec fn is_labeled(chart: Chart, first: Size?, list: [Account], row: Row) -> Bool {
+  call = first else return true
+  call < chart.tree.calls.size
+    and account_path(list, row.account) == call_path(chart, call)
+    and row.is_comparable == call_path(chart, call).all(routine => routine is :named(_))
+}
+
+// These two list the routines on a path, from its end up to the top.
+spec fn call_path(chart: Chart, call: Size) -> [Routine] {
+  decreases call
+
+  routine = chart.naming.routines.get(call) else return []
+  caller = chart.tree.calls[call].caller else return [routine]
+  [routine] + call_path(chart, caller)
+}
+
+spec fn account_path(list: [Account], number: Size) -> [Routine] {
+  decreases number
+
+  account = list.get(number) else return []
+  if account.caller is some(caller) and caller < number {
+    [account.routine] + account_path(list, caller)
+  } else {
+    [account.routine]
+  }
+}
+
+spec fn may_precede(a: Row, b: Row) -> Bool {
+  if a.is_comparable != b.is_comparable { return a.is_comparable }
+  (a.own.after - a.own.before).abs() >= (b.own.after - b.own.before).abs()
+}
+
 // Says for each account whether every name in its path is known. Callers come before callees.
 fn resolved_paths(list: [Account]) -> List<Bool> {
+  claim result.size == list.size
+  claim every number in 0..list.size {
+    result[number] == account_path(list, number).all(routine => routine is :named(_))
+  }
+
   var is_resolved = List<Bool>()
   for account in list {
     is_caller_resolved = if account.caller is some(caller) { is_resolved[caller] } else { true }

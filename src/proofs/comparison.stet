@@ -23,3 +23,17 @@ proof fn account_is_path(chart: Chart, numbers: [Size], account: Int, first: Siz
     call => is_on_path(chart, first, call),
   )
 }
+
+proof fn filed_under_path(chart: Chart, numbers: [Size], list: [Account], call: Size) {
+  require is_filed(chart, numbers, list), call < numbers.size
+  require every number, account in list {
+    if account.caller is some(caller) { caller < number }
+  }
+
+  claim account_path(list, numbers[call]) == call_path(chart, call)
+  decreases call
+
+  if chart.tree.calls[call].caller is some(caller) {
+    filed_under_path(chart, numbers, list, caller)
+  }
+}
