@@ -33,15 +33,49 @@ pub fn Line.check_printable(self) {
 // A delimiter, and the trimmed text that follows it as far as the next one.
 data Piece { delimiter: u8, place: Place, text: Str }
 
+// These three describe a line that's split at some delimiters. The first lists them.
+pub spec fn Line.found(self, delimiters: AsciiSet) -> [u8] {
+  @text.bytes.filter(byte => delimiters.has(byte))
+}
+
+// The trimmed text just before delimiter k, or after the last one.
+pub spec fn Line.text_before(self, delimiters: AsciiSet, k: Int) -> Str {
+  unicode.trim(@text.split_in(delimiters).get(k) else "")
+}
+
+// The column of delimiter k, which is one column wide.
+pub spec fn Line.column_of(self, delimiters: AsciiSet, k: Int) -> Int {
+  decreases k + 1
+
+  if k < 0 { return 0 }
+  @column_of(delimiters, k - 1)
+    + unicode.display_width(@text.split_in(delimiters).get(k) else "")
+    + 1
+}
+
 // Returns the trimmed text before the first delimiter, and then the pieces.
 fn Line.split(self, delimiters: AsciiSet) -> (Str, List<Piece>) {
+  claim result.0 == @text_before(delimiters, 0) and result.1.size == @found(delimiters).size
+  claim every k, piece in result.1 {
+    piece.delimiter == @found(delimiters)[k]
+      and piece.text == @text_before(delimiters, k + 1)
+      and piece.place.line == @number
+      and piece.place.column == @column_of(delimiters, k)
+  }
+
+  claim every j in 0..result.1.size {
+    every i in 0..j { result.1[i].place.column < result.1[j].place.column }
+  }
+
   parts = @text.split_in(delimiters)
-  var pieces = List<Piece>(), offset = parts[0].size, column = 1 + unicode.display_width(parts[0])
-  for part in parts[1..] {
+  var pieces = List<Piece>(), column = 0
+  for k, delimiter in @text.bytes.filter(byte => delimiters.has(byte)) {
+    invariant column == @column_of(delimiters, k - 1)
+    invariant every piece in pieces { piece.place.column <= column }
+
+    column += unicode.display_width(parts[k]) + 1
     place = Place { line: @number, column }
-    pieces.push(Piece { delimiter: @text[offset], place, text: unicode.trim(part) })
-    offset += 1 + part.size
-    column += 1 + unicode.display_width(part)
+    pieces.push(Piece { delimiter, place, text: unicode.trim(parts[k + 1]) })
   }
 
   (unicode.trim(parts[0]), pieces)
@@ -49,11 +83,17 @@ fn Line.split(self, delimiters: AsciiSet) -> (Str, List<Piece>) {
 
 pub type CurrentRow {
   pub readonly nanoamperes: List<Int>,  // one for each slice
-  boundaries: Map<Int, Size>,  // from the column of each |, to the number of slices before it
+  pub readonly pipes: List<Int>,  // the column of each |, so slice k is between pipes k and k + 1
 }
+  claim @pipes.size == @nanoamperes.size + 1
+  claim every j in 0..@pipes.size {
+    every i in 0..j { @pipes[i] < @pipes[j] }
+  }
 
 // Reads a row such as "mA | 0.4 | 12 |".
 pub fn CurrentRow.read(line: Line) -> CurrentRow {
+  claim if succeeds { result.is_drawn_in(line) }
+
   line.check_printable()
   (unit, cells) = line.split("|")
   places = units.current_places(unit)
@@ -63,17 +103,35 @@ pub fn CurrentRow.read(line: Line) -> CurrentRow {
     fail line.rejected("the current row has to end with a reading and a |")
   }
 
-  var row = CurrentRow { nanoamperes: [], boundaries: Map() }
-  for slice, cell in cells { row.boundaries[cell.place.column] = slice }
+  var nanoamperes = List<Int>()
   for cell in cells[..cells.size - 1] {
     current = units.read_scaled(cell.text, places) catch e {
       fail Rejected { place: cell.place, message: "the reading \"{cell.text}\" {e.message}" }
     }
 
-    row.nanoamperes.push(current)
+    nanoamperes.push(current)
   }
 
-  row
+  CurrentRow { nanoamperes, pipes: cells.map(cell => cell.place.column) }
+}
+
+// Says whether this has each | of the line, and the reading between each two.
+pub spec fn CurrentRow.is_drawn_in(self, line: Line) -> Bool {
+  places = units.current_places(line.text_before("|", 0)) else return false
+  @pipes.size == line.found("|").size
+    and (every k, pipe in @pipes { pipe == line.column_of("|", k) })
+    and every slice, current in @nanoamperes {
+      units.read_scaled(line.text_before("|", slice + 1), places) returns reading
+        and reading == current
+    }
+}
+
+// Returns the number of slices before the | in this column, if there is one.
+fn CurrentRow.pipe_at(self, column: Int) -> Size? {
+  claim if result is some(k) { @pipes.get(k) == column } else { not @pipes.has(column) }
+
+  at = @pipes.partition_point(pipe => pipe < column)
+  if @pipes.get(at) == column { at } else { none }
 }
 
 // Two bars that meet can't both have a bracket beneath the | between them, so a bracket may also
@@ -86,7 +144,7 @@ fn CurrentRow.boundary_at(self, bracket: Piece) -> Size {
     (column + 1, "before")
   }
 
-  @boundaries.get(column) else @boundaries.get(inward) else fail Rejected {
+  @pipe_at(column) else @pipe_at(inward) else fail Rejected {
     place: bracket.place,
     message: "this {Char(bracket.delimiter)} has to be beneath a | of the current row, or just {side} one",
   }
