@@ -137,6 +137,9 @@ fn CurrentRow.pipe_at(self, column: Int) -> Size? {
 // Two bars that meet can't both have a bracket beneath the | between them, so a bracket may also
 // stand one column inward. No two boundaries are that close, since there's a reading between them.
 fn CurrentRow.boundary_at(self, bracket: Piece) -> Size {
+  claim succeeds == any k in 0..@pipes.size { @marks(k, bracket.delimiter, bracket.place.column) }
+  claim if succeeds { @marks(result, bracket.delimiter, bracket.place.column) }
+
   column = bracket.place.column
   (inward, side) = if bracket.delimiter == '[' {
     (column - 1, "after")
@@ -150,26 +153,46 @@ fn CurrentRow.boundary_at(self, bracket: Piece) -> Size {
   }
 }
 
+// Says whether a bracket in this column stands beneath pipe k, or one column inward of it.
+spec fn CurrentRow.marks(self, k: Int, bracket: u8, column: Int) -> Bool {
+  pipe = @pipes.get(k) else return false
+  column == pipe or column == if bracket == '[' { pipe + 1 } else { pipe - 1 }
+}
+
 const brackets = ascii_set("[]")
 
 // Reads a row such as "[sync    ][draw]".
 pub fn CurrentRow.read_bars(self, line: Line, depth: Size) -> List<Bar> {
+  claim succeeds == ((line.check_printable() succeeds) and @is_well_drawn(line))
+  claim if succeeds { @are_bars_of(line, depth, result) }
+
+  // A bar is active in every slice that it's drawn beneath, and in no other.
+  claim if succeeds {
+    every k, bar in result {
+      @is_active_between(bar, line.column_of(brackets, 2 * k), line.column_of(brackets, 2 * k + 1))
+    }
+  }
+
   line.check_printable()
   (before, pieces) = line.split(brackets)
   if not before.is_empty() { fail line.rejected(outside_a_bar(before)) }
 
   var bars = List<Bar>()
-  for pair in pieces.chunks(2) {
-    open = pair[0]
+  for k in 0..pieces.size.ceil_div(2) {
+    invariant bars.size == k and 2 * k <= pieces.size
+    invariant every done, bar in bars { @is_bar_of(line, depth, done, bar) }
+    invariant every done in 0..k { @is_well_drawn_bar(line, done) }
+
+    open = pieces[2 * k]
     if open.delimiter != '[' {
       fail Rejected { place: open.place, message: "this ] has no [" }
     }
 
-    if pair.size < 2 or pair[1].delimiter != ']' {
+    if pieces.get(2 * k + 1)?.delimiter != ']' {
       fail Rejected { place: open.place, message: "this [ has no ]" }
     }
 
-    close = pair[1]
+    close = pieces[2 * k + 1]
     if open.text.is_empty() {
       fail Rejected { place: open.place, message: "this bar has no name" }
     }
@@ -184,6 +207,49 @@ pub fn CurrentRow.read_bars(self, line: Line, depth: Size) -> List<Bar> {
   }
 
   bars
+}
+
+// Says whether the line is nothing but named bars, whose brackets all line up with this row.
+spec fn CurrentRow.is_well_drawn(self, line: Line) -> Bool {
+  count = line.found(brackets).size
+  line.text_before(brackets, 0) == ""
+    and count % 2 == 0
+    and every k in 0..count / 2 { @is_well_drawn_bar(line, k) }
+}
+
+spec fn CurrentRow.is_well_drawn_bar(self, line: Line, k: Int) -> Bool {
+  line.found(brackets).get(2 * k) == '['
+    and line.found(brackets).get(2 * k + 1) == ']'
+    and line.text_before(brackets, 2 * k + 1) != ""
+    and line.text_before(brackets, 2 * k + 2) == ""
+    and (any pipe in 0..@pipes.size { @marks(pipe, '[', line.column_of(brackets, 2 * k)) })
+    and (any pipe in 0..@pipes.size { @marks(pipe, ']', line.column_of(brackets, 2 * k + 1)) })
+}
+
+// Says whether there's a bar for each pair of the line's brackets, in order.
+pub spec fn CurrentRow.are_bars_of(self, line: Line, depth: Int, bars: [Bar]) -> Bool {
+  2 * bars.size == line.found(brackets).size
+    and every k, bar in bars { @is_bar_of(line, depth, k, bar) }
+}
+
+spec fn CurrentRow.is_bar_of(self, line: Line, depth: Int, k: Int, bar: Bar) -> Bool {
+  (open, close) = (line.column_of(brackets, 2 * k), line.column_of(brackets, 2 * k + 1))
+  bar.label == line.text_before(brackets, 2 * k + 1)
+    and bar.depth == depth
+    and bar.place.line == line.number
+    and bar.place.column == open
+    and @marks(bar.start, '[', open)
+    and @marks(bar.end, ']', close)
+}
+
+// Says whether the columns open..=close take in the whole cell of each slice where the bar is
+// active, and none of any other cell.
+spec fn CurrentRow.is_active_between(self, bar: Bar, open: Int, close: Int) -> Bool {
+  bar.end < @pipes.size and every slice in 0..@pipes.size - 1 {
+    every column in @pipes[slice] + 1..@pipes[slice + 1] {
+      bar.is_active(slice) == (open <= column <= close)
+    }
+  }
 }
 
 fn outside_a_bar(text: Str) -> Text { "\"{text}\" is outside any bar" }
