@@ -1,4 +1,6 @@
 // Reads a whole chart. README.md describes the format.
+part proofs/chart
+
 import unicode
 import ./calls { Bar, CallTree, Misfit }
 import ./clips
@@ -14,9 +16,58 @@ pub data Chart {
 } where naming.routines.size == tree.calls.size
 
 pub fn read(text: Str) -> Chart {
+  claim if succeeds { is_read_from(result, chart_lines(text)) }
+
+  read_lines(chart_lines(text))
+}
+
+fn read_lines(lines: [Line]) -> Chart {
+  claim if succeeds { is_read_from(result, lines) }
+
   var draft = Draft {}
-  for line in chart_lines(text) { draft.add(line) }
+  for at, line in lines {
+    invariant draft.has_read(lines[..at])
+
+    spec before = draft
+    draft.add(line)
+    proof one_more_line(before, draft, lines[..at], line)
+    prove identical(lines[..at + 1], lines[..at] + [line])
+  }
+
   draft.finish()
+}
+
+// Says whether the chart has the charges and the bars that are drawn in these lines.
+spec fn is_read_from(chart: Chart, lines: [Line]) -> Bool {
+  any currents: CurrentRow {
+    (any line in lines { currents.is_drawn_in(line) })
+      and has_every_bar(chart.tree, lines.filter(line => is_bar_row(line)), currents)
+      and any nanoseconds: Int {
+        (any line in lines { gives_slice(line, nanoseconds) })
+          and are_charges(chart.charges, currents, nanoseconds)
+      }
+  }
+}
+
+spec fn is_bar_row(line: Line) -> Bool { unicode.trim(line.text).starts_with("[") }
+
+// Says whether the tree has the bars of each row, at that row's depth, and no others.
+spec fn has_every_bar(tree: CallTree, rows: [Line], currents: CurrentRow) -> Bool {
+  bars = tree.calls.map(call => call.bar)
+  (every bar in bars { bar.depth < rows.size }) and every depth, row in rows {
+    currents.are_bars_of(row, depth, bars.filter(bar => bar.depth == depth))
+  }
+}
+
+spec fn gives_slice(line: Line, nanoseconds: Int) -> Bool {
+  unicode.trim(line.text).strip_prefix("slice:") is some(time)
+    and units.read_time(unicode.trim(time)) returns length
+    and length == nanoseconds
+}
+
+spec fn are_charges(charges: [Charge], currents: CurrentRow, nanoseconds: Int) -> Bool {
+  charges.size == currents.nanoamperes.size
+    and every slice, charge in charges { charge == currents.nanoamperes[slice] * nanoseconds }
 }
 
 // If the current row is in a Markdown code block, the text is a bug report and that block is the
@@ -57,6 +108,8 @@ type Draft {
 }
 
 fn Draft.add(edit self, line: Line) {
+  claim if succeeds { is_step(old self, line, self) }
+
   content = unicode.trim(line.text)
   if content.is_empty() or content.starts_with("#") { return }
 
@@ -66,7 +119,8 @@ fn Draft.add(edit self, line: Line) {
     @is_in_legend = false
   } else if content.strip_prefix("slice:") is some(time) and not time.starts_with(":") {
     @set_slice(line, unicode.trim(time))
-  } else if is_current_row(content) {
+  } else if is_current_row(line.text) {
+    if @currents is not none { panic("chart_lines rejects a second current row") }
     @currents = CurrentRow.read(line)
     @is_in_legend = false
   } else if content == "legend:" {
@@ -123,8 +177,14 @@ fn Draft.set_slice(edit self, line: Line, time: Str) {
 }
 
 fn Draft.add_bars(edit self, line: Line) {
+  claim if succeeds { adds_row(old self, line, self) }
+
   currents = @currents else fail line.rejected("the current row has to come before the bars")
-  for bar in currents.read_bars(line, @depth) {
+  bars = currents.read_bars(line, @depth)
+  for at, bar in bars {
+    invariant @tree.calls.map(call => call.bar)
+      == (old @tree).calls.map(call => call.bar) + bars[..at]
+
     @tree.add(bar) catch misfit {
       fail Rejected { place: bar.place, message: explain(bar, misfit) }
     }
@@ -142,6 +202,13 @@ fn explain(bar: Bar, misfit: Misfit) -> Text {
 }
 
 fn Draft.finish(take self) -> Chart {
+  claim if succeeds {
+    result.tree.calls == (old @tree).calls
+      and old @currents is some(currents)
+      and old @slice_nanoseconds is some(nanoseconds)
+      and are_charges(result.charges, currents, nanoseconds)
+  }
+
   currents = @currents else fail rejected("there's no current row, such as \"mA | 0.4 | 12 |\"")
   nanoseconds =
     @slice_nanoseconds else fail rejected("there's no slice length, such as \"slice: 10 ms\"")

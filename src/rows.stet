@@ -166,13 +166,6 @@ pub fn CurrentRow.read_bars(self, line: Line, depth: Size) -> List<Bar> {
   claim succeeds == ((line.check_printable() succeeds) and @is_well_drawn(line))
   claim if succeeds { @are_bars_of(line, depth, result) }
 
-  // A bar is active in every slice that it's drawn beneath, and in no other.
-  claim if succeeds {
-    every k, bar in result {
-      @is_active_between(bar, line.column_of(brackets, 2 * k), line.column_of(brackets, 2 * k + 1))
-    }
-  }
-
   line.check_printable()
   (before, pieces) = line.split(brackets)
   if not before.is_empty() { fail line.rejected(outside_a_bar(before)) }
@@ -240,6 +233,7 @@ spec fn CurrentRow.is_bar_of(self, line: Line, depth: Int, k: Int, bar: Bar) -> 
     and bar.place.column == open
     and @marks(bar.start, '[', open)
     and @marks(bar.end, ']', close)
+    and @is_active_between(bar, open, close)
 }
 
 // Says whether the columns open..=close take in the whole cell of each slice where the bar is
