@@ -47,6 +47,11 @@ fn load(file: cli.FileOrDash) -> Chart {
 }
 
 fn run(command: Command) {
+  // No report is printed unless each chart was accepted, and a rejection is never passed over.
+  claim never uses Stdout except [io.with_stdout]
+  claim before io.with_stdout(_) { chart.read returned _ and not (chart.read failed _) }
+  claim if chart.read failed _ { fails :rejected(_) and io.with_stdout never called }
+
   output = match command {
     :rank(file) => report.ranking_table(ranking.rank(load(file)))
     :compare(before, after) => {

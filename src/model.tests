@@ -18,6 +18,12 @@ fn attocoulombs(cell: Str) -> Int {
   (whole + (fraction else "").pad_end(12, '0')).to_int() else panic("\"{cell}\" isn't a charge")
 }
 
+fn share(part: Int, total: Int) -> Text {
+  if total == 0 { return "-" }
+  tenths = (i128(part) * 2000 + total) / (2 * total)
+  "{tenths / 10}.{tenths % 10}%"
+}
+
 test "rank agrees with the run that was drawn" (plan: Plan) {
   run = play(plan)
   samples = run.samples
@@ -46,7 +52,9 @@ test "rank agrees with the run that was drawn" (plan: Plan) {
   ) == expected
   expect rows.map(row => -attocoulombs(row[0])).is_sorted()
   expect attocoulombs(lines[rows.size][0]) == idle
-  expect attocoulombs(lines[rows.size + 1][0]) == samples.sum(sample => sample.charge)
+  total = samples.sum(sample => sample.charge)
+  expect attocoulombs(lines[rows.size + 1][0]) == total
+  for line in lines { expect line[1] == share(attocoulombs(line[0]), total) }
 }
 
 fn charges_by_path(samples: [Sample]) -> Map<Text, Int> {
