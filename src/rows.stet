@@ -84,7 +84,10 @@ fn Line.split(self, delimiters: AsciiSet) -> (Str, List<Piece>) {
 pub type CurrentRow {
   pub readonly nanoamperes: List<Int>,  // one for each slice
   pub readonly pipes: List<Int>,  // the column of each |, so slice k is between pipes k and k + 1
+  boundaries: Map<Int, Size>,  // from the column of each |, to the number of slices before it
 }
+  claim every k, pipe in @pipes { @boundaries.get(pipe) == k }
+  claim every column, k in @boundaries { @pipes.get(k) == column }
   claim @pipes.size == @nanoamperes.size + 1
   claim every j in 0..@pipes.size {
     every i in 0..j { @pipes[i] < @pipes[j] }
@@ -112,7 +115,10 @@ pub fn CurrentRow.read(line: Line) -> CurrentRow {
     nanoamperes.push(current)
   }
 
-  CurrentRow { nanoamperes, pipes: cells.map(cell => cell.place.column) }
+  pipes = cells.map(cell => cell.place.column)
+  var boundaries = Map<Int, Size>()
+  for k, pipe in pipes { boundaries[pipe] = k }
+  CurrentRow { nanoamperes, pipes, boundaries }
 }
 
 // Says whether this has each | of the line, and the reading between each two.
@@ -124,14 +130,6 @@ pub spec fn CurrentRow.is_drawn_in(self, line: Line) -> Bool {
       units.read_scaled(line.text_before("|", slice + 1), places) returns reading
         and reading == current
     }
-}
-
-// Returns the number of slices before the | in this column, if there is one.
-fn CurrentRow.pipe_at(self, column: Int) -> Size? {
-  claim if result is some(k) { @pipes.get(k) == column } else { not @pipes.has(column) }
-
-  at = @pipes.partition_point(pipe => pipe < column)
-  if @pipes.get(at) == column { at } else { none }
 }
 
 // Two bars that meet can't both have a bracket beneath the | between them, so a bracket may also
@@ -147,7 +145,7 @@ fn CurrentRow.boundary_at(self, bracket: Piece) -> Size {
     (column + 1, "before")
   }
 
-  @pipe_at(column) else @pipe_at(inward) else fail Rejected {
+  @boundaries.get(column) else @boundaries.get(inward) else fail Rejected {
     place: bracket.place,
     message: "this {Char(bracket.delimiter)} has to be beneath a | of the current row, or just {side} one",
   }
