@@ -124,12 +124,14 @@ pub fn by_path(before: Chart, after: Chart) -> ByPath {
     same_account_is_same_path(accounts, known, before, in_before, i, after, in_after, j)
   }
 
+  // Within each chart, the accounts are its paths.
   prove every i, left in in_before {
     every j, right in in_before { (left == right) == shares_path(before, i, j) }
   } by {
     same_account_shares_path(accounts, before, in_before, i, j)
   }
 
+  // The same goes for the second chart.
   prove every i, left in in_after {
     every j, right in in_after { (left == right) == shares_path(after, i, j) }
   } by {
@@ -202,6 +204,4 @@ pub spec fn is_grouped(chart: Chart, numbers: [Size]) -> Bool {
 pub proof fn only_one<T: Exact>(rows: [T], account: Int, f: fn(T) -> Bool) {
   require 0 <= account < rows.size, every number, row in rows { f(row) == (number == account) }
   claim rows.count(f) == 1
-
-  prove rows[..account].count(f) == 0 and rows[account + 1..].count(f) == 0
 }

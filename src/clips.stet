@@ -53,7 +53,6 @@ pub fn Clip.read(label: Str) -> Clip? {
   var parts = List<Part>(), start = 0
   for at in 0..label.size {
     invariant is_shown(label, start, at)
-    invariant every part in parts { is_shown(label, part.start, part.end) }
     invariant every k in 1..parts.size { is_gap(label, parts[k - 1].end, parts[k].start) }
     invariant if parts.last() is some(last) {
       parts[0].start == 0 and is_hidden(label, last.end, start)
@@ -119,7 +118,6 @@ pub fn Clip.fits(self, name: [u8]) -> Bool {
   // Each part is placed as early as it can be, which leaves the most room for the rest.
   var used = @parts[0].end
   for k in 1..last {
-    invariant 0 <= used <= name.size
     invariant could_be(@label, name) == matches_after(@label, @parts[k].start, name, used)
 
     if used == name.size { return false }

@@ -38,21 +38,6 @@ pub fn rank(chart: Chart) -> Ranking {
     calls: activity[number].calls,
   })
 
-  prove every number, row in rows {
-    row.first_call < grouped.numbers.size and grouped.numbers[row.first_call] == number
-  }
-
-  prove every number, row in rows {
-    identical(calls_of(chart, row), calls_in(grouped.numbers, number))
-  } by {
-    filter_same(
-      range_list(0, chart.tree.calls.size),
-      call => is_same_routine(chart.naming.routines, row.first_call, call),
-      call => grouped.numbers[call] == number,
-    )
-  }
-
-  prove every row in rows { is_true_of(chart, row) }
   prove every call, number in grouped.numbers {
     rows.count(row => is_same_routine(chart.naming.routines, row.first_call, call)) == 1
   } by {
@@ -133,7 +118,6 @@ fn tally(charges: [Charge], visits: [Visit], count: Size) -> List<Activity> {
 
   var found = List.filled(count, Activity {})
   for at, visit in visits {
-    invariant found.size == count
     invariant every account, activity in found {
       is_tally(activity, charges, visits[..at], account)
     }
@@ -152,7 +136,6 @@ fn tally(charges: [Charge], visits: [Visit], count: Size) -> List<Activity> {
       is_tally(found[account], charges, visits[..at + 1], account)
     } by {
       one_more_visit(before[account], found[account], charges, visits[..at], visit, account)
-      prove identical(visits[..at + 1], visits[..at] + [visit])
     }
   }
 

@@ -37,11 +37,6 @@ pub fn identify(calls: [Call], legend: Legend) -> Naming {
 
   drawn = full_names(calls, legend)
   lookups = look_up(calls, legend, drawn)
-  prove every call in calls {
-    if lookups.get(call.bar.label) is some(lookup) and lookup.meaning is :certain(name) {
-      legend.leaves_no_doubt(call.bar.label, name, calls.map(other => other.bar.label))
-    }
-  }
 
   Naming {
     routines: calls.map(call => routine_of(call.bar, lookups[call.bar.label].meaning)),

@@ -71,7 +71,6 @@ fn Line.split(self, delimiters: AsciiSet) -> (Str, List<Piece>) {
   var pieces = List<Piece>(), column = 0
   for k, delimiter in @text.bytes.filter(byte => delimiters.has(byte)) {
     invariant column == @column_of(delimiters, k - 1)
-    invariant every piece in pieces { piece.place.column <= column }
 
     column += unicode.display_width(parts[k]) + 1
     place = Place { line: @number, column }

@@ -49,11 +49,9 @@ proof fn one_more_line(before: Draft, after: Draft, done: [Line], line: Line) {
     bars = after.tree.calls.map(call => call.bar)
     (above, added) = (bars[..before.tree.calls.size], bars[before.tree.calls.size..])
     prove identical(bars, above + added)
-    prove every bar in added { bar.depth == rows.size }
     prove every depth in 0..rows.size {
       identical(bars.filter(bar => bar.depth == depth), above.filter(bar => bar.depth == depth))
     } by {
-      filter_join(above, added, bar => bar.depth == depth)
       filter_none(added, bar => bar.depth == depth)
     }
 

@@ -42,6 +42,7 @@ proof fn part_then_gap(label: [u8], start: Int, end: Int, next: Int, name: [u8],
     == (appears_at(name, label[start..end], j)
       and matches_after(label, next, name, j + end - start))
 
+  // The part has to match exactly, and then the gap takes at least one byte.
   over_part(label, start, end, name, j)
   over_gap(label, end, next, name, j + end - start)
 }
@@ -93,7 +94,4 @@ proof fn last_part(label: [u8], start: Int, name: [u8], used: Int) {
   } by {
     over_part(label, start, label.size, name, j)
   }
-
-  j = name.size - (label.size - start)
-  if used < j { over_part(label, start, label.size, name, j) }
 }

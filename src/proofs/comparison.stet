@@ -16,12 +16,6 @@ proof fn account_is_path(chart: Chart, numbers: [Size], account: Int, first: Siz
     calls_in(numbers, account),
     range_list(0, chart.tree.calls.size).filter(call => is_on_path(chart, first, call)),
   )
-
-  filter_same(
-    range_list(0, numbers.size),
-    call => numbers[call] == account,
-    call => is_on_path(chart, first, call),
-  )
 }
 
 proof fn filed_under_path(chart: Chart, numbers: [Size], list: [Account], call: Size) {

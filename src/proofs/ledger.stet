@@ -14,8 +14,6 @@ spec fn are_bills(chart: Chart, numbers: [Size], paying: [Size?], bills: [Size?]
 proof fn billed_is_idle(chart: Chart, numbers: [Size], paying: [Size?], bills: [Size?]) {
   require are_bills(chart, numbers, paying, bills)
   claim billed(chart.charges, bills, none) == idle_charge(chart)
-
-  prove every slice, bill in bills { (bill is none) == is_payer(chart.tree.calls, slice, none) }
 }
 
 proof fn billed_is_own(

@@ -72,12 +72,7 @@ proof fn one_more_visit(
 
   claim is_tally(after, charges, done + [visit], account)
 
-  prove every slice in 0..charges.size {
-    is_visited(done + [visit], account, slice)
-      == (is_visited(done, account, slice)
-        or (visit.account == account and visit.start <= slice < visit.end))
-  }
-
+  // No earlier visit starts later, so from here on the counted slices have no gaps.
   prove every slice in visit.start..charges.size {
     is_visited(done, account, slice) == (slice < before.counted_to)
   }
@@ -92,8 +87,6 @@ proof fn one_more_visit(
       visit.end,
       charges.size,
     )
-  } else {
-    newly_visited(charges, done, done + [visit], account, 0, 0, charges.size)
   }
 }
 
@@ -117,8 +110,6 @@ proof fn visits_are_calls(
   claim visited_charge(chart.charges, visits, account, chart.charges.size)
     == active_charge(chart, calls_in(numbers, account))
 
-  permutation_has_same_items(visits, unsorted)
-  prove unsorted.count(visit => visit.account == account) == calls_in(numbers, account).size
   prove every slice in 0..chart.charges.size {
     is_visited(visits, account, slice) == is_visited(unsorted, account, slice)
   }
