@@ -51,6 +51,7 @@ fn run(command: Command) {
   claim never uses Stdout except [io.with_stdout]
   claim before io.with_stdout(_) { chart.read returned _ and not (chart.read failed _) }
   claim if chart.read failed _ { fails :rejected(_) and io.with_stdout never called }
+  claim if succeeds { io.with_stdout returned _ }
 
   output = match command {
     :rank(file) => report.ranking_table(ranking.rank(load(file)))

@@ -48,6 +48,7 @@ data Lookup { first_place: Place, meaning: Meaning }
 
 // Finding a label's meaning reads every known name, so it's only done once for each label.
 fn look_up(calls: [Call], legend: Legend, drawn: [Text]) -> Map<Text, Lookup> {
+  claim every call in calls { result.has(call.bar.label) }
   claim every label, lookup in result { lookup.meaning == legend.meaning(label, drawn) }
   claim every label, lookup in result {
     if lookup.meaning is :certain(name) { legend.leaves_no_doubt(label, name, drawn) }
