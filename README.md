@@ -75,19 +75,47 @@ itself, under its line and column.
 
 ## What's proved, and what's tested
 
-These are proved for every chart, from the point where its text has been read into readings and bars:
-- Each slice is charged once, to the deepest bar that's active in it, or to idle if none is.
-- In a ranking, and on each side of a comparison, the own charges and idle add up exactly to the
-  total. A ranking is in order of own charge.
-- A bar below the top row is accepted just when a bar in the row above encloses it, and that bar is
-  its caller. So one that straddles two callers is rejected.
-- A clipped name with no `=` line is expanded just when it fits one name in the legend and no other
-  known name. What counts as clipped, what fits, and gathering the known names are only tested.
+**Proved of the drawing,** for every chart that's accepted:
+- Each cell of the current row is one slice, and its charge is its reading times the slice length.
+- Every bar in the chart's rows reaches the call tree, with its label and at its row's depth, and no
+  other bar does. It's active in each slice that it's drawn beneath, and in no other.
+- A row is read into bars just when it's printable and has nothing but named bars whose brackets line
+  up. A bar below the top row is then accepted just when a bar in the row above encloses it, and that
+  bar is its caller. So one that straddles two callers is rejected.
+
+**Proved of names,** for every legend and every set of bars:
+- A label fits a name just when it's that name with a run of marks in place of each piece cut out.
+- A clipped label with no `=` line is expanded just when it fits one name in the legend, and no other
+  name that's in the legend or drawn in full. A label that looks like a destructor stands for itself
+  just when it fits no other name in the legend.
 - Two calls are added together in a ranking just when they resolve to the same name, and calls in two
   charts are matched just when their whole paths do. So an unresolved bar is merged with nothing.
 
-The rest is only tested: reading the text and its numbers, passing each of those steps' answers to the
-next so that a sum lands beside the right name, the other columns, the order of a comparison, and
-printing. The tests draw generated runs as charts, and check the printed reports against what happened
-in them. They also try damaged charts, and charts of 200,000 slices and of 500,000 bars. Overflow and
-indexes are checked at run time where they aren't proved.
+**Proved of a report's figures,** before they're laid out:
+- Each slice is charged once, to the deepest bar that's active in it, or to idle if none is.
+- Each call is in exactly one row. A row's own charge is that of the slices where its routine, or in
+  a comparison its path, is deepest. Idle's is that of the slices with no bar.
+- In a ranking, and on each side of a comparison, the own charges and idle add up exactly to the total.
+- A routine's charge with callees counts once each slice where it's active, and its count of calls is
+  the number of its bars.
+- A comparison's row has the path of its calls, and can be compared just when every name on it is
+  resolved.
+- A ranking is in order of own charge. A comparison is in order of change, with the paths that can't
+  be compared last.
+- If the reader rejects a chart, no report is printed.
+
+**Only tested,** since the proofs stop there:
+- Finding the chart in a bug report, reading a number and its unit, and how wide text is on a screen.
+- Reading the legend's lines, and passing that legend and the chart's bars on to be named.
+- That a whole chart that's well drawn is accepted, that any other kind of wrong line is rejected,
+  and the place and wording of each rejection and warning.
+- Laying out and printing the figures and paths, the shares, the order of ties and the exit codes.
+
+The tests draw generated runs as charts, in varied units, cell widths and placings of the brackets, and
+check the printed reports against what happened in them. They draw wrong bars in those charts, which
+have to be rejected at that bar, and clip known names in generated ways. A damaged chart has to be read
+or rejected just as a slow, separate reader says. Scripts run charts of 200,000 slices and of 500,000
+bars.
+
+**Checked at run time:** overflow, indexes and what each function requires of its caller, where they
+aren't proved. The proofs are about runs that finish, so they don't rule out a panic.
