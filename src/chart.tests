@@ -63,6 +63,11 @@ test "the legend doesn't swallow a row of bars that has lost its start" {
   expect rejection([slice, ruler, "legend:", "at = operator[]", "-[Face draw]"]) == "accepted"
 }
 
+test "the legend doesn't swallow a row of bars that has text in its margin" {
+  expect rejection([slice, ruler, "legend:", "abc", each("1: [a  ]", "  >[a  ][b  ]"), "   [c  ]"])
+    .starts_with("5:")
+}
+
 test "the legend has to give full names" {
   expect rejection(["legend:", each("ble_s~", "b = ble_s~")])
     == `2:1: the legend's "ble_s~" is itself clipped`
