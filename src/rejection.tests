@@ -77,3 +77,29 @@ test "a ] that's moved off its boundary is rejected" (plan: Plan, pick: u8, shif
     }
   }
 }
+
+test "a row of bars with stray text in it is rejected, wherever the legend is" (
+  plan: Plan,
+  row_pick: u8,
+  place_pick: u8,
+) {
+  run = play(plan)
+  rows = run.rows()
+  if rows.is_empty() { return }
+
+  number = run.style.line_of_row(Int(row_pick) % rows.size)
+  chart_text = run.chart()
+  lines = chart_text.lines().map(line => Text(line))
+  row = lines[number - 1]
+  indent = row.size - row.trim_start().size
+  at = Int(place_pick) % (indent + 1)
+  for stray in ["x", "1:", "isr ", ">", "-", "|", "\"", "(", "\u{200b}"] {
+    for ending in ["", stray] {
+      damaged = row[..at] + stray + row[at..] + ending
+      for above in ["# A note", "legend:"] {
+        text = (lines[..number - 1] + [above, damaged] + lines[number..]).join("\n")
+        expect rejection(text)?.place?.line == number + 1
+      }
+    }
+  }
+}
