@@ -35,9 +35,12 @@
 - Each chart's names are expanded by its own legend alone.
 - The legend may come before the current row or after the bars, and either kind of row ends it. A
   name in it is rejected if it's clipped, or if it has a comma before any `(` or `<`, as a list of
-  names would. So is a line with a `]` before any `[`, as a damaged row of bars would have.
+  names would.
+- A legend line that could be a damaged row of bars is rejected: one with a `]` before any `[`, or
+  with a `[` that's neither part of `[]` nor after an `=`.
 - Columns are counted as they look in a terminal. A tab or another control character in the current
   row, a row of bars or the legend is rejected.
-- A bar's label can't hold `[` or `]`. Give such a name a label in the legend.
+- A bar's label can't hold `[` or `]`. Give such a name a label in the legend, as in
+  `d = -[Face draw]`.
 - In a bug report, all that's outside the chart's code block is ignored, except that a second current
   row anywhere is rejected.

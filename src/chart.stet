@@ -144,17 +144,21 @@ const parameter_openers = ascii_set("(<")
 // Reads "full_name" or "label = full_name".
 fn Draft.add_to_legend(edit self, line: Line, entry: Str) {
   line.check_printable()
+  (first, second) = entry.cut_text(" = ")
 
-  // If such a row were taken for a name, its bars' charges would go to their callers.
+  // If a damaged row were taken for a name, its bars' charges would go to their callers.
   if entry.cut('[').0.has(']') {
     fail line.rejected("this looks like a row of bars, but its first ] has no [")
+  }
+
+  if first.replace("[]", "").has('[') {
+    fail line.rejected(`this looks like a row of bars. If it's a name, write "label = name"`)
   }
 
   if entry.starts_with("= ") or entry.ends_with(" =") {
     fail line.rejected("expected a label before the = and a full name after it")
   }
 
-  (first, second) = entry.cut_text(" = ")
   name = unicode.trim(second else first)
   if clips.is_clipped(name) {
     fail line.rejected("the legend's \"{name}\" is itself clipped")

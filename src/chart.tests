@@ -60,12 +60,15 @@ test "the legend doesn't swallow a row of bars that has lost its start" {
   expect rejection([slice, ruler, "legend:", "abc", each("    a  ]", "    a  ][b  ]")])
     == "5:5: this looks like a row of bars, but its first ] has no ["
   expect rejection([slice, ruler, "legend:", "   [a  ]", " > [b  ]"]).starts_with("5:2: expected")
-  expect rejection([slice, ruler, "legend:", "at = operator[]", "-[Face draw]"]) == "accepted"
+  expect rejection([slice, ruler, "legend:", "at = operator[]", "d = -[Face draw]"]) == "accepted"
 }
 
 test "the legend doesn't swallow a row of bars that has text in its margin" {
   expect rejection([slice, ruler, "legend:", "abc", each("1: [a  ]", "  >[a  ][b  ]"), "   [c  ]"])
     .starts_with("5:")
+  expect rejection([slice, ruler, "legend:", "-[Face draw]"])
+    == `4:1: this looks like a row of bars. If it's a name, write "label = name"`
+  expect rejection([slice, ruler, "legend:", "List::operator[]", "sum(int[])"]) == "accepted"
 }
 
 test "the legend has to give full names" {

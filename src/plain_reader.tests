@@ -88,6 +88,8 @@ fn bars_in(text: Str, line: Int, depth: Int, pipes: [Int]) -> List<PlainBar>? {
 fn is_legend_entry(entry: Str) -> Bool {
   if entry.starts_with("= ") or entry.ends_with(" =") { return false }
   if entry.char_list().first_where(c => c is '[' | ']') == ']' { return false }
+  front = entry.cut_text(" = ").0
+  if front.count("[") != front.count("[]") { return false }
   name = (entry.cut_text(" = ").1 else entry).trim()
   is_list = name.char_list().first_where(c => c is ',' | '(' | '<') == ','
   undestructed = "::{name}".replace("::~", "::")
