@@ -110,3 +110,15 @@ test "a list of names isn't taken for one name" {
     == "2:1: put each of the legend's names on its own line"
   expect rejection([slice, ruler, "legend:", "max(int, int)", "Map<K, V>::get"]) == "accepted"
 }
+
+test "a second name on a legend line isn't overlooked" {
+  line = each(
+    "gps_fix ble_scan",
+    "gps_fix(), ble_scan()",
+    "gps_fix;ble_scan",
+    "hr = heart_rate   bs = ble_scan",
+    "bs=ble_scan",
+    "- ble_scan",
+  )
+  expect rejection([slice, ruler, "   [ble_s~  ]", "legend:", "ble_sync", line]).starts_with("6:1:")
+}
