@@ -1,5 +1,7 @@
 // Clips the names of known routines in generated ways, and checks that no bar is given to another.
-import ./chart
+import ./calls { Place }
+import ./chart { Chart }
+import ./rows { Rejected }
 
 // With so few syllables, a label often fits several names.
 table Syllable | text: Str {
@@ -56,5 +58,48 @@ test "a bar is named for its own routine or for none, however it's clipped" (
 
     // A legend of one name leaves no doubt about a mark that can't begin a destructor.
     if names.size == 1 and mark != :tilde { expect routine is :named(_) }
+  }
+}
+
+// Some of these hold what could also come between two names.
+table Ending | text: Str {
+  plain      | ""
+  no_args    | "()"
+  args       | "(int, char *)"
+  template   | "<K, List<V> >::get(K)"
+  less       | "::operator<"
+  shift      | "::operator<<(a, b)"
+  greater    | "::operator>"
+  arrow      | "::operator->()"
+  assign     | "::operator=(a)"
+  either     | "::operator|"
+  index      | "::operator[]"
+}
+
+// The label "b~" fits both of the names that begin "ble" and "buzz".
+fn read_with(legend_lines: Str) -> Chart {
+  chart.read("slice: 1 s\nA|1  |1  |1  |\n [bl~][b~][g~]\nlegend:\n{legend_lines}")
+}
+
+test "a name on its own line is read whole, with a label or without one" {
+  (ending, key) = (each(Ending.all).text, each("", "k = ", "k k  =  "))
+  routines = read_with("{key}ble{ending}\nbuzz{ending}\ngps").naming.routines
+  expect routines[0] == :named("ble{ending}") and routines[1] is :unresolved(_, _)
+}
+
+test "a name that shares its line never makes an ambiguous label look certain" {
+  for first in Ending.all {
+    for second in Ending.all {
+      for (left, right) in [("", ""), ("g = ", ""), ("", "z = "), ("g = ", "z = ")] {
+        for gap in [" ", "\u{a0}", "   ", ",", ", ", ";", "; ", "|", " | ", "=", " - "] {
+          // On a line with one =, a label or a name may be several words.
+          is_wordy = (left == "") != (right == "") and gap is " " | "\u{a0}" | " - "
+          if is_wordy { continue }
+
+          line = "{left}gps{first.text}{gap}{right}buzz{second.text}"
+          expect read_with("ble\n{line}") fails Rejected { place: some(Place { line: 6, .. }), .. }
+        }
+      }
+    }
   }
 }
