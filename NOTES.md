@@ -8,6 +8,9 @@
 - **Is `~sync` a destructor, or a name that's clipped on the left?** It can't be told from the label.
   If it fits another name in the legend, we leave it unresolved, since rule 4 says "never". Otherwise
   it's a destructor. In a label that's clipped elsewhere too, as in `~sy~`, any `~` may be a mark.
+- **Is the legend line `heart rate` one name or two?** We reject it, since a name that's missed could
+  make an ambiguous label look certain. `hr = heart rate` is accepted. So a list is still taken for one
+  name if it's beside an `=` with single spaces between its names, or is joined by `/` or `+`.
 - **Does "charge used" include a routine's callees?** We rank by a routine's own charge, since only
   that adds up to the total, and show the other figure beside it.
 - **Can a current be negative,** as on a charger? We reject it, since it isn't battery use.
@@ -34,8 +37,9 @@
   meaning, whatever else it fits.
 - Each chart's names are expanded by its own legend alone.
 - The legend may come before the current row or after the bars, and either kind of row ends it. A
-  name in it is rejected if it's clipped, or if it has a comma before any `(` or `<`, as a list of
-  names would.
+  name in it is rejected if it's clipped.
+- A legend line that could be a list is rejected: one whose name or label has a `,`, `;`, `|`, `=` or
+  two spaces in a row, outside brackets and apart from a C++ operator's symbol.
 - A legend line that could be a damaged row of bars is rejected: one with a `]` before any `[`, or
   with a `[` that's neither part of `[]` nor after an `=`.
 - Columns are counted as they look in a terminal. A tab or another control character in the current

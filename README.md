@@ -65,7 +65,8 @@ have the path, and `?` that the path has an unresolved name, so it can't be matc
   the legend's names, such as `drawFace`, clipped. Then it's unresolved, until the legend has a line
   such as `~Face = ~Face`.
 - **`legend:`** is followed by one full name on each line. A line such as `hr = heart_rate`, with
-  spaces around the `=`, says what one label means, whether it's clipped or not.
+  spaces around the `=`, says what one label means, whether it's clipped or not. A name of several
+  words needs such a line, as in `heart rate = heart rate`, so that it can't be mistaken for a list.
 - Blank lines and lines that start with `#` are skipped. You can also pass a whole bug report, if its
   one chart is in a Markdown code block between lines of three backticks.
 

@@ -5,6 +5,7 @@ import unicode
 import ./calls { Bar, CallTree, Misfit }
 import ./clips
 import ./legend { Legend }
+import ./lists
 import ./routines { Naming }
 import ./rows { CurrentRow, Line, Rejected }
 import ./units { Charge }
@@ -139,8 +140,6 @@ fn is_current_row(text: Str) -> Bool {
   text.cut('|') is (unit, some(_)) and units.current_places(unicode.trim(unit)) is not none
 }
 
-const parameter_openers = ascii_set("(<")
-
 // Reads "full_name" or "label = full_name".
 fn Draft.add_to_legend(edit self, line: Line, entry: Str) {
   line.check_printable()
@@ -164,13 +163,18 @@ fn Draft.add_to_legend(edit self, line: Line, entry: Str) {
     fail line.rejected("the legend's \"{name}\" is itself clipped")
   }
 
-  // A list that was taken for one name would merge all the bars that fit it. A comma among
-  // parameters, as in "max(int, int)", is part of the name.
-  if name.cut_in(parameter_openers).0.has(',') {
-    fail line.rejected("put each of the legend's names on its own line")
+  key: Str? = if second is none { none } else { unicode.trim(first) }
+  if lists.is_list(name) or (key is some(label) and not lists.is_one_label(label, name)) {
+    fail line.rejected(
+      `put each of the legend's names on its own line, as "name" or "label = name"`
+    )
   }
 
-  @legend.add(if second is none { none } else { unicode.trim(first) }, name)
+  if key is none and lists.is_several_words(name) {
+    fail line.rejected(`this could be several names. If it's one, write "label = name"`)
+  }
+
+  @legend.add(key, name)
 }
 
 fn Draft.set_slice(edit self, line: Line, time: Str) {

@@ -107,7 +107,7 @@ test "a bug report with two charts, or one that's cut short, is rejected" {
 
 test "a list of names isn't taken for one name" {
   expect rejection(["legend:", each("ble_sync, ble_scan", "b = ble_sync,ble_scan")])
-    == "2:1: put each of the legend's names on its own line"
+    == `2:1: put each of the legend's names on its own line, as "name" or "label = name"`
   expect rejection([slice, ruler, "legend:", "max(int, int)", "Map<K, V>::get"]) == "accepted"
 }
 
@@ -121,4 +121,17 @@ test "a second name on a legend line isn't overlooked" {
     "- ble_scan",
   )
   expect rejection([slice, ruler, "   [ble_s~  ]", "legend:", "ble_sync", line]).starts_with("6:1:")
+}
+
+test "a name of several words needs a label, which may be the name itself" {
+  expect rejection(["legend:", "heart rate"])
+    == `2:1: this could be several names. If it's one, write "label = name"`
+  entry = each("hr = heart rate", "heart rate = heart rate")
+  expect read("{slice}\n{ruler}\n   [he~]\nlegend:\n{entry}").naming.routines
+    == [:named("heart rate")]
+}
+
+test "a label with a symbol, or that's clipped among its parameters, isn't taken for a list" {
+  entry = each("op== = operator==(a) const", "max(int, ~ = max(int, int)", "~, b) = max(a, b)")
+  expect rejection([slice, ruler, "legend:", entry]) == "accepted"
 }

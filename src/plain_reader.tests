@@ -85,13 +85,22 @@ fn bars_in(text: Str, line: Int, depth: Int, pipes: [Int]) -> List<PlainBar>? {
   if open is none { bars } else { none }
 }
 
+// A damaged legend has no operator's name, and at most one pair of brackets around a separator.
+fn could_be_list(text: Str, allows_words: Bool) -> Bool {
+  (before, rest) = text.cut('[')
+  outer: Text = if (rest else "").cut(']').1 is some(after) { "{before}[]{after}" } else { text }
+  [",", ";", "|", "=", if allows_words { "  " } else { " " }].any(gap => outer.contains(gap))
+}
+
 fn is_legend_entry(entry: Str) -> Bool {
   if entry.starts_with("= ") or entry.ends_with(" =") { return false }
   if entry.char_list().first_where(c => c is '[' | ']') == ']' { return false }
   front = entry.cut_text(" = ").0
   if front.count("[") != front.count("[]") { return false }
   name = (entry.cut_text(" = ").1 else entry).trim()
-  is_list = name.char_list().first_where(c => c is ',' | '(' | '<') == ','
+  has_label = entry.contains(" = ")
+  is_list = could_be_list(name, allows_words: has_label)
+    or (has_label and could_be_list(front.trim().trim_end_chars("|"), allows_words: true))
   undestructed = "::{name}".replace("::~", "::")
   not is_list
     and not name.ends_with("~")
