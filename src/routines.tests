@@ -33,3 +33,16 @@ test "a warning lists only the first few names" {
   expect name_row(["a~"], "a1\na2\na3\na4\na5\na6").warnings[0].message
     .contains(`could be "a1" or "a2" or "a3" or "a4" or 2 more,`)
 }
+
+test "a label that looks like a destructor is unresolved if it fits a name that's drawn" {
+  naming = name_row(["~sync", "~sync", "ble_sync", "gps_sync"], "")
+  expect naming.routines[0] is :unresolved(_, _)
+  expect naming.warnings.map(warning => warning.message) == [
+    `"~sync" could be "~sync" or "ble_sync" or "gps_sync", so each such bar is counted by itself`,
+  ]
+}
+
+test "a routine that's only drawn clipped is a rival too" {
+  expect name_row(["ble_s~", "ble_sc~"], "ble_sync").routines[0] is :unresolved(_, _)
+  expect name_row(["ble_s~", "ble_sy~"], "ble_sync").routines[0] == :named("ble_sync")
+}
