@@ -96,9 +96,13 @@ pub fn Legend.meaning(self, label: Str, drawn: [Text]) -> Meaning {
 pub spec fn Legend.leaves_no_doubt(self, label: Str, name: Text, labels: [Text]) -> Bool {
   if @keys.get(label) is some(given) { return given.has(name) and given.size == 1 }
   if any other in @names { other != name and could_be(label, other) } { return false }
-  if not is_clipped(label) { return name == label }
-  could_be(label, name) and every other in labels {
-    other == name or not could_be(label, other) or @keys.has(other) or is_clipped(other)
+  is_possible = if is_clipped(label) { could_be(label, name) } else { name == label }
+
+  // Any other bar that shows all that this label does, and perhaps more, can be the same routine.
+  is_possible and every other in labels {
+    if could_be(label, other) and not @keys.has(other) {
+      other == name or (is_clipped(other) and could_be(other, name))
+    }
   }
 }
 
