@@ -6,8 +6,9 @@
 - **Should an ambiguous name stop the run?** We take "never merged" to mean no. Each such bar is
   reported by itself, with a warning, and the exit code is 0.
 - **Is `~sync` a destructor, or a name that's clipped on the left?** It can't be told from the label.
-  If it fits another name in the legend, we leave it unresolved, since rule 4 says "never". Otherwise
-  it's a destructor. In a label that's clipped elsewhere too, as in `~sy~`, any `~` may be a mark.
+  If it fits another name in the legend or on a bar, we leave it unresolved, since rule 4 says "never".
+  So `~Timer` warns beside `startTimer`. Otherwise it's a destructor. In a label that's clipped elsewhere
+  too, as in `~sy~`, any `~` may be a mark.
 - **Is the legend line `heart rate` one name or two?** We reject it, since a name that's missed could
   make an ambiguous label look certain. `hr = heart rate` is accepted. So a list is still taken for one
   name if it's beside an `=` with single spaces between its names, or is joined by `/` or `+`.

@@ -61,18 +61,19 @@ have the path, and `?` that the path has an unresolved name, so it can't be matc
   `|` or just after one, and its `]` beneath a `|` or just before one. A bar that straddles two
   callers, reaches outside its caller or has none is rejected.
 - **A clipped name** has `~`, `…` or two or more dots where something was cut out. A label
-  such as `~Face` or `Face::~Face` is taken as a C++ destructor, unless it could also be another of
-  the legend's names, such as `drawFace`, clipped. Then it's unresolved, until the legend has a line
-  such as `~Face = ~Face`.
+  such as `~Face` or `Face::~Face` is taken as a C++ destructor, unless it could also be another
+  name in the legend or the chart, such as `drawFace`, clipped. Then it's unresolved, until the legend
+  has a line such as `~Face = ~Face`.
 - **`legend:`** is followed by one full name on each line. A line such as `hr = heart_rate`, with
   spaces around the `=`, says what one label means, whether it's clipped or not. A name of several
   words needs such a line, as in `heart rate = heart rate`, so that it can't be mistaken for a list.
 - Blank lines and lines that start with `#` are skipped. You can also pass a whole bug report, if its
   one chart is in a Markdown code block between lines of three backticks.
 
-A clipped name is expanded if it fits just one name in the legend, and no other name that's drawn in
-full in that chart. Otherwise it's *unresolved*: you get a warning, and each such bar is counted by
-itself, under its line and column.
+A clipped name is expanded if it fits just one name in the legend, and has no *rival*: another bar
+whose label it fits, but which can't be that routine. If the legend only has `ble_sync`, then a bar
+labeled `ble_scan` or `ble_sc~` is a rival for `ble_s~`. A name that isn't expanded is *unresolved*:
+you get a warning, and each such bar is counted by itself, under its line and column.
 
 ## What's proved, and what's tested
 
@@ -86,9 +87,9 @@ itself, under its line and column.
 
 **Proved of names,** for every legend and every set of bars:
 - A label fits a name just when it's that name with a run of marks in place of each piece cut out.
-- A clipped label with no `=` line is expanded just when it fits one name in the legend, and no other
-  name that's in the legend or drawn in full. A label that looks like a destructor stands for itself
-  just when it fits no other name in the legend.
+- A clipped label with no `=` line is expanded just when it fits one name in the legend and has no
+  rival. A label that looks like a destructor stands for itself just when it fits no other name in the
+  legend and has no rival. A bar whose label has an `=` line is never a rival.
 - Two calls are added together in a ranking just when they resolve to the same name, and calls in two
   charts are matched just when their whole paths do. So an unresolved bar is merged with nothing.
 

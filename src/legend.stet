@@ -32,19 +32,13 @@ pub spec fn Legend.says(self, label: Text, name: Text) -> Bool {
   @keys.get(label) is some(given) and given.has(name)
 }
 
-// Says whether the label could be a routine's full name as it stands.
-pub fn Legend.is_full_name(self, label: Str) -> Bool {
-  not @keys.has(label) and not is_clipped(label)
-}
-
-// `drawn` has the names that the chart's bars spell out in full. A clipped label is never expanded
-// to one that the legend lacks, but it could have come from one, which makes it ambiguous.
+// `drawn` has the labels of the chart's bars, apart from the legend's keys. They may show a routine
+// that the legend lacks. No label is expanded to that routine, but one that fits it is ambiguous.
 pub fn Legend.meaning(self, label: Str, drawn: [Text]) -> Meaning {
-  // A full name stands for itself, unless it could also be another of the legend's names, clipped.
-  claim if @is_full_name(label) {
+  // A full name stands for itself, unless it could also be another known name, clipped.
+  claim if not @keys.has(label) and not is_clipped(label) {
     (if result is :certain(name) { name == label })
-      and (result is :certain(_))
-        == every other in @names { other == label or not could_be(label, other) }
+      and (result is :certain(_)) == has_no_rival(label, label, @names, drawn)
   }
 
   // A key means what the legend says, unless it says two things.
@@ -69,7 +63,7 @@ pub fn Legend.meaning(self, label: Str, drawn: [Text]) -> Meaning {
   }
 
   clip = Clip.read(label) else {
-    prove every other in @names { other == label or not could_be(label, other) } by {
+    prove every other: Text { other == label or not could_be(label, other) } by {
       clips.unmarked_is_itself(label, other)
     }
 
@@ -77,19 +71,38 @@ pub fn Legend.meaning(self, label: Str, drawn: [Text]) -> Meaning {
   }
 
   listed = @names.filter(name => clip.fits(name)).keys()
-  if not is_clipped(label) {
-    others = listed.filter(name => name != label)
-    return if others.is_empty() { :certain(label) } else { :ambiguous([Text(label)] + others) }
-  }
-
-  if listed.is_empty() { return :unlisted }
-
-  rivals = drawn.filter(name => clip.fits(name) and not @names.has(name))
-  if listed.size == 1 and rivals.is_empty() {
-    :certain(listed[0])
+  choices = if is_clipped(label) {
+    listed
   } else {
-    :ambiguous(listed + rivals)
+    [Text(label)] + listed.filter(name => name != label)
   }
+
+  first = choices.first() else return :unlisted
+
+  // Among several choices, a clipped rival would often be one of them again.
+  rivals = drawn.filter(other => {
+    clip.fits(other)
+      and not @names.has(other)
+      and if is_clipped(other) {
+        choices.size == 1 and not fits(other, first)
+      } else {
+        other != first
+      }
+  })
+
+  if choices.size == 1 and rivals.is_empty() {
+    :certain(first)
+  } else {
+    :ambiguous(choices + rivals)
+  }
+}
+
+fn fits(label: Str, name: Str) -> Bool {
+  require is_clipped(label)
+  claim result == could_be(label, name)
+
+  clip = Clip.read(label) else panic("a clipped label has a mark")
+  clip.fits(name)
 }
 
 // Says whether a bar with this label can only be the routine `name`, in a chart with these labels.
@@ -107,7 +120,11 @@ pub spec fn Legend.leaves_no_doubt(self, label: Str, name: Text, labels: [Text])
 }
 
 spec fn is_only_fit(label: Str, name: Text, listed: Set<Text>, drawn: [Text]) -> Bool {
-  could_be(label, name)
-    and (every other in listed { other == name or not could_be(label, other) })
-    and (every other in drawn { other == name or not could_be(label, other) })
+  could_be(label, name) and has_no_rival(label, name, listed, drawn)
+}
+
+spec fn has_no_rival(label: Str, name: Text, listed: Set<Text>, drawn: [Text]) -> Bool {
+  (every other in listed { other == name or not could_be(label, other) }) and every other in drawn {
+    other == name or not could_be(label, other) or (is_clipped(other) and could_be(other, name))
+  }
 }

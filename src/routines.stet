@@ -21,7 +21,7 @@ pub data Naming { routines: List<Routine>, warnings: List<Warning> }
 pub fn identify(calls: [Call], legend: Legend) -> Naming {
   claim result.routines.size == calls.size
   claim every at, call in calls {
-    if legend.meaning(call.bar.label, full_names(calls, legend)) is :certain(name) {
+    if legend.meaning(call.bar.label, drawn_labels(calls, legend)) is :certain(name) {
       result.routines[at] == :named(name)
     } else {
       result.routines[at] == :unresolved(call.bar.label, call.bar.place)
@@ -35,7 +35,7 @@ pub fn identify(calls: [Call], legend: Legend) -> Naming {
     }
   }
 
-  drawn = full_names(calls, legend)
+  drawn = drawn_labels(calls, legend)
   lookups = look_up(calls, legend, drawn)
 
   Naming {
@@ -68,16 +68,16 @@ fn routine_of(bar: Bar, meaning: Meaning) -> Routine {
   if meaning is :certain(name) { :named(name) } else { :unresolved(bar.label, bar.place) }
 }
 
-fn full_names(calls: [Call], legend: Legend) -> List<Text> {
+fn drawn_labels(calls: [Call], legend: Legend) -> List<Text> {
   claim every call in calls {
-    if legend.is_full_name(call.bar.label) { result.has(call.bar.label) }
+    if not legend.keys.has(call.bar.label) { result.has(call.bar.label) }
   }
 
-  claim every name in result {
-    legend.is_full_name(name) and any call in calls { call.bar.label == name }
+  claim every label in result {
+    not legend.keys.has(label) and any call in calls { call.bar.label == label }
   }
 
-  Set.of(calls.map(call => call.bar.label)).filter(label => legend.is_full_name(label)).keys()
+  Set.of(calls.map(call => call.bar.label)).filter(label => not legend.keys.has(label)).keys()
 }
 
 const max_names_shown = 4
