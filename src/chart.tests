@@ -99,6 +99,16 @@ test "a chart is found in a bug report, among prose and other code" {
   expect chart.tree.calls.map(call => call.bar.place.line) == [9]
 }
 
+test "a code block that quotes backticks, or is in a list, doesn't hide the chart" {
+  log = each("````\n```\n````", "```\n```c\n```", "1. ```log\n   boot\n   ```")
+  expect rejection(["See:", log, "And:", fence, slice, ruler, fence]) == "accepted"
+}
+
+test "a chart isn't cut short by backticks that don't close its block" {
+  expect rejection(["````", slice, ruler, "   [a  ]", fence, "   [b  ]", "````"])
+    .starts_with("5:1:")
+}
+
 test "a bug report with two charts, or one that's cut short, is rejected" {
   expect rejection([fence, slice, ruler, fence, fence, slice, ruler, fence])
     == "7:1: a chart can only have one current row"
