@@ -68,7 +68,7 @@ have the path, and `?` that the path has an unresolved name, so it can't be matc
   spaces around the `=`, says what one label means, whether it's clipped or not. A name of several
   words needs such a line, as in `heart rate = heart rate`, so that it can't be mistaken for a list.
 - Blank lines and lines that start with `#` are skipped. You can also pass a whole bug report, if its
-  one chart is in a Markdown code block between lines of three backticks.
+  one chart is in a Markdown code block between lines of three or more backticks.
 
 A clipped name is expanded if it fits just one name in the legend, and has no *rival*: another bar
 whose label it fits, but which can't be that routine. If the legend only has `ble_sync`, then a bar

@@ -4,6 +4,7 @@ part proofs/chart
 import unicode
 import ./calls { Bar, CallTree, Misfit }
 import ./clips
+import ./fences
 import ./legend { Legend }
 import ./lists
 import ./routines { Naming }
@@ -82,20 +83,12 @@ fn chart_lines(text: Str) -> List<Line> {
     fail second.rejected("a chart can only have one current row")
   }
 
-  fences = lines[..at].filter(is_fence)
-  if fences.size % 2 == 0 { return lines }
+  start = fences.find_unclosed(lines[..at]) else return lines
+  (opening, inside) = (lines[start], lines[start + 1..])
+  size = inside.find_where(line => fences.closes(line, opening))
+    else fail opening.rejected("this code block isn't closed")
 
-  opening = fences[fences.size - 1]
-  from_opening = lines[opening.number..]
-  size =
-    from_opening.find_where(is_fence) else fail opening.rejected("this code block isn't closed")
-  copy from_opening[..size]
-}
-
-// Code that's quoted within a line has more backticks after it.
-fn is_fence(line: Line) -> Bool {
-  content = unicode.trim(line.text)
-  content.starts_with("```") and not content.trim_start_chars("`").has('`')
+  copy inside[..size]
 }
 
 // What the lines so far have said.

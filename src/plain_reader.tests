@@ -113,10 +113,16 @@ fn starts_with_unit(line: Str) -> Bool {
 
 // Returns the numbers of the chart's first and last lines.
 fn extent(lines: [Str]) -> (Int, Int) {
-  var fences = List<Int>(), current_line: Int? = none
+  var blocks = List<(Int, Int)>(), open: (Int, Int)? = none, current_line: Int? = none
   for index, line in lines {
-    if line.trim().starts_with("```") and not line.trim().trim_start_chars("`").has('`') {
-      fences.push(index + 1)
+    ticks = line.count("`")
+    if open is some((first, length)) {
+      if ticks >= length and line.trim() == "`".repeat(ticks) {
+        blocks.push((first, index + 1))
+        open = none
+      }
+    } else if ticks >= 3 and line.contains("`".repeat(ticks)) and may_lead(line.cut('`').0) {
+      open = (index + 1, ticks)
     }
 
     if starts_with_unit(line) {
@@ -125,10 +131,21 @@ fn extent(lines: [Str]) -> (Int, Int) {
     }
   }
 
-  above = fences.count(fence => fence < (current_line else 0))
-  if above % 2 == 0 { return (1, lines.size) }
-  closing = fences.get(above) else fail Refused { line: fences[above - 1] }
-  (fences[above - 1] + 1, closing - 1)
+  at = current_line else 0
+  if open is some((first, _)) and first < at { fail Refused { line: first } }
+  block = blocks.first_where(((first, last)) => first < at < last) else return (1, lines.size)
+  (block.0 + 1, block.1 - 1)
+}
+
+// Says whether this may come before a fence. A number is the only list marker that damage can make.
+fn may_lead(text: Str) -> Bool {
+  (number, rest) = text.trim_start().cut('.')
+  text.is_blank()
+    or (number != ""
+      and number.bytes.all(byte => byte.is_digit())
+      and rest is some(gap)
+      and gap.starts_with(" ")
+      and gap.is_blank())
 }
 
 pub fn read(text: Str) -> PlainChart {
