@@ -39,5 +39,5 @@ const digits = ascii_set("0123456789")
 fn without_list_marker(content: Str) -> Str {
   (word, some(rest)) = content.cut(' ') else return content
   is_number = word.size > 1 and word.trim_start_chars(digits) is "." | ")"
-  if is_number or word is "-" | "*" | "+" { rest.trim() } else { content }
+  if is_number or word is "-" | "*" | "+" { unicode.trim(rest) } else { content }
 }

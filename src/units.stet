@@ -1,4 +1,5 @@
 // Currents, times and charges are whole numbers of very small units, so nothing is ever rounded.
+import unicode
 
 // In attocoulombs, which are nanoamperes times nanoseconds.
 pub type Charge = i128
@@ -54,7 +55,7 @@ pub fn read_scaled(text: Str, places: Size) -> Int {
 // Reads a time such as "2.5 ms", in nanoseconds.
 pub fn read_time(text: Str) -> Int {
   unit = text.trim_start_chars(decimal_chars)
-  places = time_places(unit.trim()) else fail BadNumber.no_time_unit
+  places = time_places(unicode.trim(unit)) else fail BadNumber.no_time_unit
   read_scaled(text.trim_suffix(unit), places)
 }
 
