@@ -6,12 +6,21 @@
 - **Should an ambiguous name stop the run?** We take "never merged" to mean no. Each such bar is
   reported by itself, with a warning, and the exit code is 0.
 - **Is `~sync` a destructor, or a name that's clipped on the left?** It can't be told from the label.
-  If it fits another name in the legend or on a bar, we leave it unresolved, since rule 4 says "never".
-  So `~Timer` warns beside `startTimer`. Otherwise it's a destructor. In a label that's clipped elsewhere
-  too, as in `~sy~`, any `~` may be a mark.
+  If it fits another name in the legend or on a bar, we leave it unresolved, since rule 4 says
+  "never". So `~Timer` warns beside `startTimer`. Otherwise it's a destructor. In a label that's
+  clipped elsewhere too, as in `~sy~`, any `~` may be a mark.
 - **Is the legend line `heart rate` one name or two?** We reject it, since a name that's missed could
   make an ambiguous label look certain. `hr = heart rate` is accepted. So a list is still taken for one
   name if it's beside an `=` with single spaces between its names, or is joined by `/` or `+`.
+- **Should a comparison show a change that an unresolved bar may explain?** If one chart has
+  `ble_scan` and the other only an unresolved `ble~`, we show `ble_scan` as gone, with a warning about
+  `ble~`. We could show `?` for every path that such a bar might have.
+- **What else should make a clipped label ambiguous?** We don't count the other chart's names, or a
+  label with an `=` line. So if the legend has `hr_init` and `hr_mon = heart_rate`, `hr~` is `hr_init`.
+- **Do real names hold a clip mark,** as `operator~` and `log(char*, ...)` do? We take them for
+  clipped, so the legend can't list them, and `operator~` is expanded if only `operator+` is listed.
+- **Can a chart go on in a second code block, or its rows be numbered `#1`?** We ignore those bars
+  with no warning, as other text and as comments, so their slices go to a caller or to idle.
 - **Does "charge used" include a routine's callees?** We rank by a routine's own charge, since only
   that adds up to the total, and show the other figure beside it.
 - **Can a current be negative,** as on a charger? We reject it, since it isn't battery use.
@@ -48,4 +57,4 @@
 - A bar's label can't hold `[` or `]`. Give such a name a label in the legend, as in
   `d = -[Face draw]`.
 - In a bug report, all that's outside the chart's code block is ignored, except that a second current
-  row anywhere is rejected.
+  row anywhere is rejected. Any line that starts with a unit and a `|` counts as one, even `A | B`.

@@ -8,7 +8,8 @@ battery. Each time slice is charged to the deepest bar that's active in it, or e
     out/wakeups compare BEFORE AFTER   # compares two charts by call path
 
 A chart named `-` is standard input. The exit code is 1 if a chart is rejected, 2 for a wrong
-command line or a file that can't be read, and 3 if the output couldn't be written.
+command line or a file that can't be read, and 3 if the output couldn't be written. A pipe that's
+closed early, as by `head`, ends it with 141.
 
 ## An example
 
@@ -79,8 +80,8 @@ you get a warning, and each such bar is counted by itself, under its line and co
 
 **Proved of the drawing,** for every chart that's accepted:
 - Each cell of the current row is one slice, and its charge is its reading times the slice length.
-- Every bar in the chart's rows reaches the call tree, with its label and at its row's depth, and no
-  other bar does. It's active in each slice that it's drawn beneath, and in no other.
+- Every bar on a line that starts with `[` reaches the call tree, with its label and at its row's
+  depth, and no other bar does. It's active in each slice that it's drawn beneath, and in no other.
 - A row is read into bars just when it's printable and has nothing but named bars whose brackets line
   up. A bar below the top row is then accepted just when a bar in the row above encloses it, and that
   bar is its caller. So one that straddles two callers is rejected.
@@ -108,16 +109,18 @@ you get a warning, and each such bar is counted by itself, under its line and co
 
 **Only tested,** since the proofs stop there:
 - Finding the chart in a bug report, reading a number and its unit, and how wide text is on a screen.
-- Reading the legend's lines, and passing that legend and the chart's bars on to be named.
+- Reading the legend's lines, which includes telling a name from a list or from a damaged row of bars,
+  and passing that legend and the chart's bars on to be named.
 - That a whole chart that's well drawn is accepted, that any other kind of wrong line is rejected,
   and the place and wording of each rejection and warning.
-- Laying out and printing the figures and paths, the shares, the order of ties and the exit codes.
+- Laying out and printing the figures and paths, the shares, the changes, the order of ties and the
+  exit codes.
 
 The tests draw generated runs as charts, in varied units, cell widths and placings of the brackets, and
 check the printed reports against what happened in them. They draw wrong bars in those charts, which
-have to be rejected at that bar, and clip known names in generated ways. A damaged chart has to be read
-or rejected just as a slow, separate reader says. Scripts run charts of 200,000 slices and of 500,000
-bars.
+have to be rejected at that bar, clip known names in generated ways, and paste a chart into generated
+bug reports. A damaged chart has to be read or rejected just as a slow, separate reader says. Scripts
+run charts of 200,000 slices and of 500,000 bars.
 
 **Checked at run time:** overflow, indexes and what each function requires of its caller, where they
 aren't proved. The proofs are about runs that finish, so they don't rule out a panic.
