@@ -76,6 +76,7 @@ proof fn earliest_is_best(
     prove appears_at(name[used + 1..], label[start..end], j - used - 1)
   }
 
+  // The place that was found is itself a match for the part.
   if found is some(skipped) {
     prove appears_at(name, label[start..end], used + 1 + skipped)
     part_then_gap(label, start, end, next, name, used + 1 + skipped)
