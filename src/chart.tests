@@ -145,3 +145,9 @@ test "a label with a symbol, or that's clipped among its parameters, isn't taken
   entry = each("op== = operator==(a) const", "max(int, ~ = max(int, int)", "~, b) = max(a, b)")
   expect rejection([slice, ruler, "legend:", entry]) == "accepted"
 }
+
+test "a list isn't taken for one label because it ends in a clip mark" {
+  names = ["legend:", "  ble_sync", "  ble_scan, hea~ = heart_rate"]
+  expect rejection([slice, ruler, "   [ble_s~  ]"] + names)
+    == `6:3: put each of the legend's names on its own line, as "name" or "label = name"`
+}

@@ -103,3 +103,17 @@ test "a name that shares its line never makes an ambiguous label look certain" {
     }
   }
 }
+
+test "nor does a name that shares its line with a clipped label" {
+  (mark, ending) = (each(Mark.all), each(Ending.all).text)
+  for cuts in 0..32 {
+    label = clip("heart", cuts, mark)
+    expect read_with("ble\n{label} = heart").naming.routines[0] == :named("ble")
+    for gap in ["   ", ",", ", ", ";", "; ", "|", " | ", "="] {
+      for list in ["buzz{ending}{gap}{label}", "{label}{gap}buzz{ending}"] {
+        line = "{list} = heart"
+        expect read_with("ble\n{line}") fails Rejected { place: some(Place { line: 6, .. }), .. }
+      }
+    }
+  }
+}
