@@ -1,29 +1,11 @@
 # Notes
 
 ## Open questions about the spec
-- **What does a chart look like?** SPEC.md gives no sample, so the format in README.md is our own.
-  Check it against a chart from a real bug report.
-- **Should an ambiguous name stop the run?** We take "never merged" to mean no. Each such bar is
-  reported by itself, with a warning, and the exit code is 0.
-- **Is `~sync` a destructor, or a name that's clipped on the left?** It can't be told from the label.
-  If it fits another name in the legend or on a bar, we leave it unresolved, since rule 4 says
-  "never". So `~Timer` warns beside `startTimer`. Otherwise it's a destructor. In a label that's
-  clipped elsewhere too, as in `~sy~`, any `~` may be a mark.
-- **Is the legend line `heart rate` one name or two?** We reject it, since a name that's missed could
-  make an ambiguous label look certain. `hr = heart rate` is accepted. So a list is still taken for one
-  name if it's beside an `=` with single spaces between its names, or is joined by `/` or `+`.
 - **Should a comparison show a change that an unresolved bar may explain?** If one chart has
   `ble_scan` and the other only an unresolved `ble~`, we show `ble_scan` as gone, with a warning about
   `ble~`. We could show `?` for every path that such a bar might have.
-- **What else should make a clipped label ambiguous?** We don't count the other chart's names, or a
-  label with an `=` line. So if the legend has `hr_init` and `hr_mon = heart_rate`, `hr~` is `hr_init`.
-- **Do real names hold a clip mark,** as `operator~` and `log(char*, ...)` do? We take them for
-  clipped, so the legend can't list them, and `operator~` is expanded if only `operator+` is listed.
 - **Can a chart go on in a second code block, or its rows be numbered `#1`?** We ignore those bars
   with no warning, as other text and as comments, so their slices go to a caller or to idle.
-- **Does "charge used" include a routine's callees?** We rank by a routine's own charge, since only
-  that adds up to the total, and show the other figure beside it.
-- **Can a current be negative,** as on a charger? We reject it, since it isn't battery use.
 
 ## Rules that must always hold
 1. Each time slice is charged once: to the deepest bar that's active in it, or else to idle.
@@ -36,20 +18,29 @@
 ## Other rules that a user would notice
 - A current has to be a whole number of nA, and a slice a whole number of ns. A finer one is
   rejected and not rounded. So is a slice, or a sum of readings, above 2^63 - 1 of those units.
+- A negative current, as on a charger, is rejected, since it isn't battery use.
 - Charges are printed in µC, with as many decimal places as they need. Shares are rounded to 0.1%, so
   they may not add up to 100%. If the total is zero, they're shown as `-`.
 - In a ranking, a tie goes to the larger charge with callees. Any other tie, there or in a
   comparison, goes to the bar that's read first. Paths that can't be matched come after those that can.
 - A clip mark stands for at least one character, so `draw~` doesn't fit `draw`.
+- An unresolved name doesn't stop the run. It gets a warning, and the exit code is 0.
+- A label such as `~sync` is a destructor only if it fits no other name in the legend or on a bar, so
+  `~Timer` warns beside `startTimer`. In a label that's clipped elsewhere too, as in `~sy~`, any `~`
+  may be a mark.
 - A label with no clip mark and no `=` line is a full name, even if it fills its bar. Names are
   compared exactly, including their case.
 - A label that the legend gives two meanings is unresolved. One that it gives one meaning has that
   meaning, whatever else it fits.
-- Each chart's names are expanded by its own legend alone.
+- Each chart's names are expanded by its own legend alone. Neither the other chart's names nor a label
+  with an `=` line is a rival, so if the legend has `hr_init` and `hr_mon = heart_rate`, `hr~` is
+  `hr_init`.
 - The legend may come before the current row or after the bars, and either kind of row ends it. A
   name in it is rejected if it's clipped.
 - A legend line that could be a list is rejected: one whose name or label has a `,`, `;`, `|`, `=` or
-  two spaces in a row, outside brackets and apart from a C++ operator's symbol.
+  two spaces in a row, outside brackets and apart from a C++ operator's symbol. So is a bare
+  `heart rate`. A list is taken for one name if it's joined by `/` or `+`, or is beside an `=` with
+  single spaces between its names.
 - A legend line that could be a damaged row of bars is rejected: one with a `]` before any `[`, or
   with a `[` that's neither part of `[]` nor after an `=`.
 - Columns are counted as they look in a terminal. A tab or another control character in the current

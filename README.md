@@ -76,6 +76,10 @@ whose label it fits, but which can't be that routine. If the legend only has `bl
 labeled `ble_scan` or `ble_sc~` is a rival for `ble_s~`. A name that isn't expanded is *unresolved*:
 you get a warning, and each such bar is counted by itself, under its line and column.
 
+A real name that holds a clip mark, as `operator~` and `log(char*, ...)` do, is taken as clipped. So
+the legend can't list it, and `operator~` is expanded to `operator+` if that's the one name it fits.
+Give it another name in the legend, as in `operator~ = bit_not`.
+
 ## What's proved, and what's tested
 
 **Proved of the drawing,** for every chart that's accepted:

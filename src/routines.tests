@@ -46,3 +46,10 @@ test "a routine that's only drawn clipped is a rival too" {
   expect name_row(["ble_s~", "ble_sc~"], "ble_sync").routines[0] is :unresolved(_, _)
   expect name_row(["ble_s~", "ble_sy~"], "ble_sync").routines[0] == :named("ble_sync")
 }
+
+test "a name that holds a clip mark is taken as clipped, unless an = line renames it" {
+  top = "slice: 1 s\nA| 1       |\n [operator~]\nlegend:\noperator+"
+  expect chart.read("{top}\noperator~") fails _
+  expect chart.read(top).naming.routines == [:named("operator+")]
+  expect chart.read("{top}\noperator~ = bit_not").naming.routines == [:named("bit_not")]
+}
