@@ -142,3 +142,62 @@ test "a reader that goes away ends the tool with 141" with scenarios {
     expect process.wait_for_exit(1m) == 141
   })
 }
+
+const fence: Str = "```"
+const main_only: Str = "slice: 1 ms\nmA |   2     |   30    |\n   [main               ]"
+
+test "a row of bars in a second code block is rejected" with scenarios {
+  with_tool(() => {
+    first = printed(["The radio stays on.", fence, main_only, fence])
+    second = printed(["and one level down:", fence, "             [ble_scan ]", fence])
+    write_file("report.md", first + second)
+    expect run_command(each("rank report.md", "compare before report.md")) == CommandResult {
+      exit_code: 1,
+      stderr: "wakeups: report.md:9:14: this row of bars is outside the chart's code block\n",
+    }
+  })
+}
+
+test "a legend in a second code block is rejected" with scenarios {
+  with_tool(() => {
+    drawn = "slice: 1 ms\nmA |   2     |   30    |\n   [ble_s~  ][ble_sync ]\nlegend:\n  ble_sync"
+    second = printed(["More names:", fence, "legend:", "  ble_scan", fence])
+    write_file("report.md", printed(["The radio stays on.", fence, drawn, fence]) + second)
+    expect run_command("rank report.md") == CommandResult {
+      exit_code: 1,
+      stderr: "wakeups: report.md:11:1: this legend is outside the chart's code block\n",
+    }
+  })
+}
+
+test "a comment that holds a bar is skipped with a warning" with scenarios {
+  with_tool(() => {
+    write_file("chart.txt", printed([main_only, "#1           [ble_scan ]"]))
+    expect run_command("rank chart.txt") == CommandResult {
+      stdout: printed([
+        "own µC   share  with callees  calls  routine",
+        "    32  100.0%            32      1  main",
+        "     0    0.0%                       (idle)",
+        "    32  100.0%                       (total)",
+      ]),
+      stderr: "wakeups: chart.txt:4:1: warning: this line is a comment, so its bars are skipped\n",
+    }
+  })
+}
+
+test "other text in a report or a comment is ignored, even with brackets" with scenarios {
+  with_tool(() => {
+    above = printed(["The legend: see below.", "```ini", "[radio]", fence])
+    block = printed([fence, main_only, "# as in [1]", "             [ble_scan ]", fence])
+    write_file("report.md", above + block + "   [the log ](log.txt)\n")
+    expect run_command("rank report.md") == CommandResult {
+      stdout: printed([
+        "own µC   share  with callees  calls  routine",
+        "    30   93.8%            30      1  ble_scan",
+        "     2    6.3%            32      1  main",
+        "     0    0.0%                       (idle)",
+        "    32  100.0%                       (total)",
+      ]),
+    }
+  })
+}
