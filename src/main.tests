@@ -1,5 +1,6 @@
 // These tests run the real main on a simulated machine.
 import server/scenarios { CommandResult, run_command, start_command, write_file }
+import ./drawing { Plan, Style, play }
 
 const before: Str = embed "../examples/before.txt"
 const after: Str = embed "../examples/after.txt"
@@ -181,6 +182,24 @@ test "a comment that holds a bar is skipped with a warning" with scenarios {
         "    32  100.0%                       (total)",
       ]),
       stderr: "wakeups: chart.txt:4:1: warning: this line is a comment, so its bars are skipped\n",
+    }
+  })
+}
+
+test "any row that's commented out gets one warning" (plan: Plan, pick: u8) with scenarios {
+  run = play(Plan { ..plan, style: Style { ..plan.style, has_comments: false } })
+  if run.rows().is_empty() { return }
+
+  number = run.style.line_of_row(Int(pick) % run.rows().size)
+  text = run.chart()
+  var lines = text.lines().map(line => Text(line))
+  row = copy lines[number - 1]
+  with_tool(() => {
+    for note in ["", " was [1]", "\tnot measured"] {
+      lines[number - 1] = "#{row[1..]}{note}"
+      ran = run_command("rank -", input: lines.join("\n"))
+      expect ran.exit_code == 0
+      expect ran.stderr.count("standard input:{number}:") == 1
     }
   })
 }

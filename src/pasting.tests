@@ -1,6 +1,6 @@
 // Pastes a chart into generated bug reports, which are put together a whole block at a time.
 import ./chart
-import ./drawing { Few }
+import ./drawing { Few, Plan, Style, play }
 
 table Filler | text: Str {
   blank      | ""
@@ -58,4 +58,46 @@ test "nothing but the end of its block ends a chart" (above: List<Section>, bloc
     lines = write(above) + block.around(drawn[..3] + [decoy] + drawn[3..])
     expect chart.read(lines.join("\n")) fails _
   }
+}
+
+// Returns a generated chart's lines, and each line of it that holds bars or begins the legend.
+fn draw(plan: Plan) -> (List<Text>, List<Text>) {
+  text = play(Plan { ..plan, style: Style { ..plan.style, is_in_report: false } }).chart()
+  lines = text.lines().map(line => Text(line))
+  (lines, lines.filter(line => line.trim().starts_with("[") or line == "legend:"))
+}
+
+// The filler's bar is left out, since it could line up with a generated chart.
+fn surroundings(sections: [Section]) -> List<Text> {
+  write(sections.first_items(3)).filter(line => line != Filler.bar.text)
+}
+
+test "a piece of the chart is rejected wherever it strays outside the block, unless it's in prose" (
+  plan: Plan,
+  above: List<Section>,
+  block: Block,
+  below: List<Section>,
+  pick: u8,
+) {
+  (lines, pieces) = draw(plan)
+  piece = pieces[Int(pick) % pieces.size]
+  (top, pasted) = (surroundings(above), block.around(lines))
+  report = top + pasted + surroundings(below)
+  for at in 0..=report.size {
+    if top.size < at < top.size + pasted.size { continue }
+
+    for padding in ["", " ", "\t"] {
+      text = (report[..at] + [piece + padding] + report[at..] + [piece]).join("\n")
+      expect rejected_line(text) == at + 1
+    }
+
+    for prose in ["{piece}(log.txt)", "{piece} [see above", ">{piece[1..]}"] {
+      expect rejected_line((report[..at] + [prose] + report[at..]).join("\n")) is none
+    }
+  }
+}
+
+fn rejected_line(text: Str) -> Int? {
+  _ = chart.read(text) catch e { return e.place?.line else 0 }
+  none
 }
