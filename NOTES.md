@@ -4,8 +4,6 @@
 - **Should a comparison show a change that an unresolved bar may explain?** If one chart has
   `ble_scan` and the other only an unresolved `ble~`, we show `ble_scan` as gone, with a warning about
   `ble~`. We could show `?` for every path that such a bar might have.
-- **Can a chart go on in a second code block, or its rows be numbered `#1`?** We ignore those bars
-  with no warning, as other text and as comments, so their slices go to a caller or to idle.
 
 ## Rules that must always hold
 1. Each time slice is charged once: to the deepest bar that's active in it, or else to idle.
@@ -47,5 +45,6 @@
   row, a row of bars or the legend is rejected.
 - A bar's label can't hold `[` or `]`. Give such a name a label in the legend, as in
   `d = -[Face draw]`.
-- In a bug report, all that's outside the chart's code block is ignored, except that a second current
-  row anywhere is rejected. Any line that starts with a unit and a `|` counts as one, even `A | B`.
+- In a bug report, a second current row anywhere is rejected. Any line that starts with a unit and a
+  `|` counts as one, even `A | B`.
+- A wrong line in the chart's code block is reported before a stray row or `legend:` outside it.

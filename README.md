@@ -71,6 +71,12 @@ have the path, and `?` that the path has an unresolved name, so it can't be matc
 - Blank lines and lines that start with `#` are skipped. You can also pass a whole bug report, if its
   one chart is in a Markdown code block between lines of three or more backticks.
 
+A chart can't go on in a second block. Outside its own, a line is rejected if it's just `legend:`, or
+holds only named bars whose brackets all line up with the current row. Other text there is ignored. A
+comment below the current row gets a warning if it holds a named bar that lines up, as
+`#1   [ble_scan]` may, and is still skipped. **Stray bars that don't line up go unnoticed,** and
+nothing lines up after a tab.
+
 A clipped name is expanded if it fits just one name in the legend, and has no *rival*: another bar
 whose label it fits, but which can't be that routine. If the legend only has `ble_sync`, then a bar
 labeled `ble_scan` or `ble_sc~` is a rival for `ble_s~`. A name that isn't expanded is *unresolved*:
@@ -89,6 +95,7 @@ Give it another name in the legend, as in `operator~ = bit_not`.
 - A row is read into bars just when it's printable and has nothing but named bars whose brackets line
   up. A bar below the top row is then accepted just when a bar in the row above encloses it, and that
   bar is its caller. So one that straddles two callers is rejected.
+- No line outside the block that was found is just `legend:`, or only named bars that line up.
 
 **Proved of names,** for every legend and every set of bars:
 - A label fits a name just when it's that name with a run of marks in place of each piece cut out.
@@ -115,6 +122,7 @@ Give it another name in the legend, as in `operator~ = bit_not`.
 - Finding the chart in a bug report, reading a number and its unit, and how wide text is on a screen.
 - Reading the legend's lines, which includes telling a name from a list or from a damaged row of bars,
   and passing that legend and the chart's bars on to be named.
+- Which comments get a warning.
 - That a whole chart that's well drawn is accepted, that any other kind of wrong line is rejected,
   and the place and wording of each rejection and warning.
 - Laying out and printing the figures and paths, the shares, the changes, the order of ties and the

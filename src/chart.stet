@@ -7,7 +7,7 @@ import ./clips
 import ./fences
 import ./legend { Legend }
 import ./lists
-import ./routines { Naming }
+import ./routines { Naming, Warning }
 import ./rows { CurrentRow, Line, Rejected }
 import ./units { Charge }
 
@@ -15,16 +15,24 @@ pub data Chart {
   charges: List<Charge>,  // one for each slice
   tree: CallTree,
   naming: Naming,
+  skipped: List<Warning>,  // one for each comment that holds a bar
 } where naming.routines.size == tree.calls.size
 
-pub fn read(text: Str) -> Chart {
-  claim if succeeds { is_read_from(result, chart_lines(text)) }
-
-  read_lines(chart_lines(text))
+pub fn Chart.warnings(self) -> List<Warning> {
+  (@skipped + @naming.warnings).sorted_by(warning => warning.place.line)
 }
 
-fn read_lines(lines: [Line]) -> Chart {
-  claim if succeeds { is_read_from(result, lines) }
+pub fn read(text: Str) -> Chart {
+  claim if succeeds {
+    is_read_from(result, find_chart(text).lines, find_chart(text).outside)
+  }
+
+  page = find_chart(text)
+  read_lines(page.lines, page.outside)
+}
+
+fn read_lines(lines: [Line], outside: [Line]) -> Chart {
+  claim if succeeds { is_read_from(result, lines, outside) }
 
   var draft = Draft {}
   for at, line in lines {
@@ -36,19 +44,26 @@ fn read_lines(lines: [Line]) -> Chart {
     prove identical(lines[..at + 1], lines[..at] + [line])
   }
 
+  if draft.currents is some(currents) { reject_strays(outside, currents) }
   draft.finish()
 }
 
-// Says whether the chart has the charges and the bars that are drawn in these lines.
-spec fn is_read_from(chart: Chart, lines: [Line]) -> Bool {
+// Says whether the chart has the charges and the bars that are drawn in these lines, and no piece
+// of it is left outside them.
+spec fn is_read_from(chart: Chart, lines: [Line], outside: [Line]) -> Bool {
   any currents: CurrentRow {
     (any line in lines { currents.is_drawn_in(line) })
       and has_every_bar(chart.tree, lines.filter(line => is_bar_row(line)), currents)
+      and (every line in outside { not is_stray(line, currents) })
       and any nanoseconds: Int {
         (any line in lines { gives_slice(line, nanoseconds) })
           and are_charges(chart.charges, currents, nanoseconds)
       }
   }
+}
+
+spec fn is_stray(line: Line, currents: CurrentRow) -> Bool {
+  unicode.trim(line.text) == "legend:" or currents.is_row_of_bars(line)
 }
 
 spec fn is_bar_row(line: Line) -> Bool { unicode.trim(line.text).starts_with("[") }
@@ -72,23 +87,41 @@ spec fn are_charges(charges: [Charge], currents: CurrentRow, nanoseconds: Int) -
     and every slice, charge in charges { charge == currents.nanoamperes[slice] * nanoseconds }
 }
 
+// The chart's lines, and the rest of a bug report.
+data Page { lines: List<Line>, outside: List<Line> = [] }
+
 // If the current row is in a Markdown code block, the text is a bug report and that block is the
 // chart. Otherwise all of the text is.
-fn chart_lines(text: Str) -> List<Line> {
+fn find_chart(text: Str) -> Page {
   var lines = List<Line>()
   for index, line in text.lines() { lines.push(Line { number: index + 1, text: line }) }
 
-  at = lines.find_where(line => is_current_row(line.text)) else return lines
+  at = lines.find_where(line => is_current_row(line.text)) else return Page { lines }
   if lines[at + 1..].first_where(line => is_current_row(line.text)) is some(second) {
     fail second.rejected("a chart can only have one current row")
   }
 
-  start = fences.find_unclosed(lines[..at]) else return lines
+  start = fences.find_unclosed(lines[..at]) else return Page { lines }
   (opening, inside) = (lines[start], lines[start + 1..])
   size = inside.find_where(line => fences.closes(line, opening))
     else fail opening.rejected("this code block isn't closed")
 
-  copy inside[..size]
+  Page { lines: inside[..size], outside: lines[..start] + inside[size + 1..] }
+}
+
+// If these were ignored like other text, their charges would go to the wrong routines.
+fn reject_strays(outside: [Line], currents: CurrentRow) {
+  claim succeeds == every line in outside { not is_stray(line, currents) }
+
+  for line in outside {
+    if unicode.trim(line.text) == "legend:" {
+      fail line.rejected("this legend is outside the chart's code block")
+    }
+
+    if currents.has_only_bars(line) {
+      fail line.rejected("this row of bars is outside the chart's code block")
+    }
+  }
 }
 
 // What the lines so far have said.
@@ -99,22 +132,25 @@ type Draft {
   depth: Size = 0,  // of the next row of bars
   legend: Legend = Legend(),
   is_in_legend: Bool = false,
+  skipped: List<Warning> = [],
 }
 
 fn Draft.add(edit self, line: Line) {
   claim if succeeds { is_step(old self, line, self) }
 
   content = unicode.trim(line.text)
-  if content.is_empty() or content.starts_with("#") { return }
+  if content.is_empty() { return }
 
   // The chart's own lines are looked for first, so that the legend can never swallow one.
-  if content.starts_with("[") {
+  if content.starts_with("#") {
+    @skip_comment(line)
+  } else if content.starts_with("[") {
     @add_bars(line)
     @is_in_legend = false
   } else if content.strip_prefix("slice:") is some(time) and not time.starts_with(":") {
     @set_slice(line, unicode.trim(time))
   } else if is_current_row(line.text) {
-    if @currents is not none { panic("chart_lines rejects a second current row") }
+    if @currents is not none { panic("find_chart rejects a second current row") }
     @currents = CurrentRow.read(line)
     @is_in_legend = false
   } else if content == "legend:" {
@@ -131,6 +167,14 @@ const unknown_line: Str =
 
 fn is_current_row(text: Str) -> Bool {
   text.cut('|') is (unit, some(_)) and units.current_places(unicode.trim(unit)) is not none
+}
+
+// A row may be commented out on purpose, or may only be numbered, as in "#1".
+fn Draft.skip_comment(edit self, line: Line) {
+  if @currents is some(currents) and currents.has_bar(line) {
+    message = "this line is a comment, so its bars are skipped"
+    @skipped.push(Warning { place: line.start(), message })
+  }
 }
 
 // Reads "full_name" or "label = full_name".
@@ -221,7 +265,7 @@ fn Draft.finish(take self) -> Chart {
 
   charges = currents.nanoamperes.map(current => i128(current) * nanoseconds)
   naming = routines.identify(@tree.calls, @legend)
-  Chart { charges, tree: @tree, naming }
+  Chart { charges, tree: @tree, naming, skipped: @skipped }
 }
 
 fn rejected(message: Str) -> Rejected { Rejected { place: none, message } }

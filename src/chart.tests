@@ -151,3 +151,14 @@ test "a list isn't taken for one label because it ends in a clip mark" {
   expect rejection([slice, ruler, "   [ble_s~  ]"] + names)
     == `6:3: put each of the legend's names on its own line, as "name" or "label = name"`
 }
+
+test "only a comment below the current row gets a warning, in order with those about names" {
+  comment = "#  [a  ][b  ]"
+  chart = read([comment, slice, ruler, comment, "   [a~ ]", "legend:", comment].join("\n"))
+  expect chart.warnings().map(warning => warning.place.line) == [4, 5, 7]
+}
+
+test "a stray row is rejected whatever its labels hold, unless a tab hides its columns" {
+  expect rejection([fence, slice, ruler, fence, "   [a\u{200e}  ]"]).starts_with("5:4:")
+  expect rejection([fence, slice, ruler, fence, each("   \t[a  ]", "   [a\t  ]")]) == "accepted"
+}

@@ -34,7 +34,8 @@ fn outcome(text: Str) -> Outcome {
     slices: List.filled_by(call.bar.end - call.bar.start, at => call.bar.start + at),
   })
 
-  :accepted(PlainChart { charges: found.charges, bars })
+  warned_comments = found.skipped.map(warning => warning.place.line)
+  :accepted(PlainChart { charges: found.charges, bars, warned_comments })
 }
 
 fn plain_outcome(text: Str) -> Outcome {
@@ -83,6 +84,31 @@ test "so is a sample with any one character damaged" {
   (damage, replaces) = (each(Damage.all), each(false, true))
   for position in 0..sample.char_count() {
     text = damaged(sample, position, damage, replaces)
+    expect outcome(text) == plain_outcome(text)
+  }
+}
+
+// One wrong character can make a piece of the chart from the text around it.
+const report_with_near_misses: Str = """
+  legend::
+  ```
+  #  [a  ]
+  slice: 2.5 ms
+  mA | 1  |2| 0.3 |40|
+  #1 [a  ] [b]
+  # ][    ][[c     ]
+  ```
+     [a  ][b].
+  .  [a  ]
+     [    ]
+     [a ][b]
+  """
+
+test "so is a report with text that's nearly a piece of its chart" {
+  expect outcome(report_with_near_misses) is :accepted(_)
+  (damage, replaces) = (each(Damage.all), each(false, true))
+  for position in 0..report_with_near_misses.char_count() {
+    text = damaged(report_with_near_misses, position, damage, replaces)
     expect outcome(text) == plain_outcome(text)
   }
 }

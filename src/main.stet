@@ -39,7 +39,7 @@ fn load(file: cli.FileOrDash) -> Chart {
     fail Failure.rejected("{locate(file, e.place)}: {e.message}")
   }
 
-  for warning in loaded.naming.warnings {
+  for warning in loaded.warnings() {
     io.print_error("wakeups: {locate(file, warning.place)}: warning: {warning.message}")
   }
 

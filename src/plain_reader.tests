@@ -4,7 +4,7 @@ import unicode
 
 // `slices` lists each slice that the bar covers.
 pub data PlainBar { label: Text, line: Int, column: Int, depth: Int, slices: List<Int> }
-pub data PlainChart { charges: List<i128>, bars: List<PlainBar> }
+pub data PlainChart { charges: List<i128>, bars: List<PlainBar>, warned_comments: List<Int> }
 
 // There's no line if something is missing altogether.
 pub data Refused { line: Int? }
@@ -85,6 +85,25 @@ fn bars_in(text: Str, line: Int, depth: Int, pipes: [Int]) -> List<PlainBar>? {
   if open is none { bars } else { none }
 }
 
+// Tries each stretch of the line by itself, with spaces in place of what comes before it.
+fn holds_bar(text: Str, pipes: [Int]) -> Bool {
+  var stretch = "", column = 1
+  for c in text.cut('\t').0.chars {
+    if c == '[' { stretch = " ".repeat(column - 1) }
+    stretch.push_char(c)
+    if c == ']' and bars_in(stretch, 0, 0, pipes) is not none { return true }
+    column += unicode.char_width(c)
+  }
+
+  false
+}
+
+fn is_piece_of_chart(text: Str, pipes: [Int]) -> Bool {
+  row = text.trim_end()
+  row.trim() == "legend:"
+    or (row != "" and not row.has('\t') and bars_in(row, 0, 0, pipes) is not none)
+}
+
 // A damaged legend has no operator's name, and at most one pair of brackets around a separator.
 fn could_be_list(text: Str, allows_words: Bool) -> Bool {
   (before, rest) = text.cut('[')
@@ -152,10 +171,11 @@ pub fn read(text: Str) -> PlainChart {
   lines = text.lines()
   (first, last) = extent(lines)
   var length: Int? = none, readings = List<Int>(), pipes = List<Int>()
-  var bars = List<PlainBar>(), depth = 0, is_in_legend = false
+  var bars = List<PlainBar>(), depth = 0, is_in_legend = false, warned_comments = List<Int>()
   for number in first..=last {
     (line, refused) = (lines[number - 1], Refused { line: number })
     content = line.trim()
+    if content.starts_with("#") and holds_bar(line, pipes) { warned_comments.push(number) }
     if content == "" or content.starts_with("#") { continue }
 
     is_printable = not line.char_list().any(c => c.is_unsafe_to_print())
@@ -193,10 +213,19 @@ pub fn read(text: Str) -> PlainChart {
     }
   }
 
+  for index, line in lines {
+    is_outside = index + 1 < first or last < index + 1
+    if is_outside and is_piece_of_chart(line, pipes) { fail Refused { line: index + 1 } }
+  }
+
   nanoseconds = length else fail Refused { line: none }
   if readings.is_empty() or readings.sum(reading => i128(reading)) > Int.max_value() {
     fail Refused { line: none }
   }
 
-  PlainChart { charges: readings.map(reading => i128(reading) * nanoseconds), bars }
+  PlainChart {
+    charges: readings.map(reading => i128(reading) * nanoseconds),
+    bars,
+    warned_comments,
+  }
 }

@@ -12,7 +12,7 @@ pub fn Routine.title(self) -> Text {
   }
 }
 
-// Tells the user about a label that couldn't be expanded. `place` is its first bar.
+// For a label that couldn't be expanded, `place` is its first bar.
 pub data Warning { place: Place, message: Text }
 
 // `routines` has one for each call.

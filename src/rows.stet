@@ -9,11 +9,14 @@ pub data Rejected { place: Place?, message: Text }
 // A line of the input, with its number.
 pub data Line { number: Int, text: Str }
 
-// Rejects the line as a whole, at its first character that isn't a space.
-pub fn Line.rejected(self, message: Str) -> Rejected {
+// The place of the line's first character that isn't a space.
+pub fn Line.start(self) -> Place {
   (indent, _) = unicode.split_prefix_where(@text, c => c.is_space())
-  Rejected { place: Place { line: @number, column: 1 + unicode.display_width(indent) }, message }
+  Place { line: @number, column: 1 + unicode.display_width(indent) }
 }
+
+// Rejects the line as a whole.
+pub fn Line.rejected(self, message: Str) -> Rejected { Rejected { place: @start(), message } }
 
 // Refuses tabs, whose width is unknown, and the characters that a terminal would act on.
 pub fn Line.check_printable(self) {
@@ -197,6 +200,49 @@ pub fn CurrentRow.read_bars(self, line: Line, depth: Size) -> List<Bar> {
   }
 
   bars
+}
+
+// These two look for bars in a line that isn't read as a row. A tab has no fixed width, so nothing
+// after one lines up.
+pub fn CurrentRow.has_only_bars(self, line: Line) -> Bool {
+  claim result == @is_row_of_bars(line)
+
+  (before, pieces) = line.split(brackets)
+  if pieces.is_empty() or pieces.size % 2 == 1 or not before.is_empty() { return false }
+  for k in 0..pieces.size / 2 {
+    invariant every done in 0..k { @is_well_drawn_bar(line, done) }
+
+    (open, close) = (pieces[2 * k], pieces[2 * k + 1])
+    if not @is_bar(open, close) or not close.text.is_empty() { return false }
+  }
+
+  not line.text.cut_last(']').0.has('\t')
+}
+
+pub fn CurrentRow.has_bar(self, line: Line) -> Bool {
+  (_, pieces) = Line { ..line, text: line.text.cut('\t').0 }.split(brackets)
+  for k in 1..pieces.size {
+    if @is_bar(pieces[k - 1], pieces[k]) { return true }
+  }
+
+  false
+}
+
+fn CurrentRow.is_bar(self, open: Piece, close: Piece) -> Bool {
+  open.delimiter == '['
+    and close.delimiter == ']'
+    and not open.text.is_empty()
+    and @lines_up(open)
+    and @lines_up(close)
+}
+
+fn CurrentRow.lines_up(self, bracket: Piece) -> Bool {
+  _ = @boundary_at(bracket) catch _ { return false }
+  true
+}
+
+pub spec fn CurrentRow.is_row_of_bars(self, line: Line) -> Bool {
+  line.found(brackets).size > 0 and @is_well_drawn(line) and not line.text.cut_last(']').0.has('\t')
 }
 
 // Says whether the line is nothing but named bars, whose brackets all line up with this row.
