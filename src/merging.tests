@@ -13,7 +13,7 @@ table Syllable | text: Str {
   destructor   | "::~a"
 }
 
-table Mark   | text: Str {
+pub table Mark | text: Str {
   tilde      | "~"
   ellipsis   | "…"
   two_dots   | ".."
@@ -26,7 +26,7 @@ type Names = List<Name> where 1 <= it.size <= 5
 fn spell(name: Name) -> Text { name.map(syllable => syllable.text).join("") }
 
 // Cuts out each character whose bit is set in `cuts`, and puts a mark in each gap.
-fn clip(name: Str, cuts: Int, mark: Mark) -> Text {
+pub fn clip(name: Str, cuts: Int, mark: Mark) -> Text {
   var label = "", is_in_gap = false
   for at, c in name.char_list() {
     is_cut = (cuts >> at) % 2 == 1

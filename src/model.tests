@@ -7,7 +7,7 @@ import ./ranking
 import ./report
 
 // Splits a table into the cells of each line below its heading.
-fn cells(printed: Str) -> List<List<Text>> {
+pub fn cells(printed: Str) -> List<List<Text>> {
   printed.lines()[1..].map(line => {
     line.split_text("  ").filter(cell => not cell.is_blank()).map(cell => Text(cell.trim()))
   })
@@ -100,4 +100,11 @@ test "compare agrees with the two runs that were drawn" (shared: List<Step>, a: 
 
 fn figure(cell: Str, blank: Str) -> Int? {
   if cell == blank { none } else { attocoulombs(cell) }
+}
+
+// Reads the two ends of a change, which are the same if it's one figure.
+pub fn range_of(cell: Str) -> (Int, Int)? {
+  if cell == "?" { return none }
+  (low, high) = cell.cut_text("..")
+  (attocoulombs(low), attocoulombs(high else low))
 }

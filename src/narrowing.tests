@@ -1,0 +1,95 @@
+// Draws two captures of known routines with some names clipped, and checks what compare prints
+// against what really changed.
+import ./chart
+import ./comparison
+import ./drawing { Few }
+import ./merging { Mark, clip }
+import ./model { cells, range_of }
+import ./report
+
+table Name | text: Str {
+  ble      | "ble"
+  ble_sync | "ble_sync"
+  ble_scan | "ble_scan"
+  gps_sync | "gps_sync"
+  accented | "écran"
+}
+
+// A label for either of two names has an = line for each.
+type Drawn = whole | first(Few) | cut(u8) | either(Name)
+data Frame { name: Name, drawn: Drawn }
+type Stack = List<Frame> where it.size <= 3
+
+// Each slice has bars of its own.
+data Slice { stack: Stack, nanoamperes: Few }
+type Slices = List<Slice> where 1 <= it.size <= 12
+data Capture { slices: Slices, has_legend: Bool }
+
+fn Capture.label(self, frame: Frame) -> Text {
+  name = frame.name.text
+  match frame.drawn {
+    :whole => name
+    :first(count) => clip(name, -1 << (2 * count), Mark.ellipsis)
+    :cut(cuts) => clip(name, cuts, Mark.ellipsis)
+    // This looks as if it were clipped from any name, but its = lines say otherwise.
+    :either(other) => if @has_legend {
+      "…".repeat(2 + 5 * Int(frame.name) + Int(other))
+    } else {
+      name
+    }
+  }
+}
+
+fn Capture.chart(self) -> Text {
+  var lines: List<Text> = ["slice: 1 ns", "nA|"], legend = Name.all.map(name => Text(name.text))
+  lines.grow_to(5, "  ")
+  for slice in @slices {
+    lines[1].add("{slice.nanoamperes}".pad_start(29) + "|")
+    for depth in 0..3 {
+      frame = slice.stack.get(depth) else {
+        lines[2 + depth].add(" ".repeat(30))
+        continue
+      }
+
+      label = @label(frame)
+      lines[2 + depth].add("[{label.pad_end(28)}]")
+      if frame.drawn is :either(other) {
+        legend.append(["{label} = {frame.name.text}", "{label} = {other.text}"])
+      }
+    }
+  }
+
+  (if @has_legend { lines + ["legend:"] + legend } else { lines }).join("\n")
+}
+
+fn Capture.true_charge(self, path: Str) -> Int {
+  @slices
+    .filter(slice => slice.stack.map(frame => frame.name.text).join(" > ") == path)
+    .sum(slice => Int(slice.nanoamperes))
+}
+
+// Returns the cells of each path's row.
+fn compared(before: Capture, after: Capture) -> List<List<Text>> {
+  found = comparison.compare(chart.read(before.chart()), chart.read(after.chart()))
+  rows = cells(report.comparison_table(found))
+  copy rows[..rows.size - 2]
+}
+
+test "each path's true change lies within what's printed" (before: Capture, after: Capture) {
+  for row in compared(before, after) {
+    (low, high) = range_of(row[2]) else continue
+    expect low <= after.true_charge(row[3]) - before.true_charge(row[3]) <= high
+  }
+}
+
+test "a capture shows no change from itself, however it's clipped" (clipped: Capture) {
+  var whole = copy clipped
+  for edit slice in whole.slices {
+    for edit frame in slice.stack { frame.drawn = :whole }
+  }
+
+  for row in compared(whole, clipped) + compared(clipped, whole) {
+    (low, high) = range_of(row[2]) else continue
+    expect low <= 0 <= high
+  }
+}
