@@ -1,9 +1,7 @@
 # Notes
 
 ## Open questions about the spec
-- **Should a comparison show a change that an unresolved bar may explain?** If one chart has
-  `ble_scan` and the other only an unresolved `ble~`, we show `ble_scan` as gone, with a warning about
-  `ble~`. We could show `?` for every path that such a bar might have.
+None.
 
 ## Rules that must always hold
 1. Each time slice is charged once: to the deepest bar that's active in it, or else to idle.
@@ -12,6 +10,8 @@
 4. An ambiguous clipped name is never merged with another routine, in one chart or across two.
 5. A comparison matches two calls only if their whole call paths are the same.
 6. A chart that can't be read without guessing is rejected, with its line, and no report is printed.
+7. Whichever names the unresolved bars turn out to have, of those that they may be, each resolved
+   path's true change lies within what's printed.
 
 ## Other rules that a user would notice
 - A current has to be a whole number of nA, and a slice a whole number of ns. A finer one is
@@ -20,7 +20,8 @@
 - Charges are printed in µC, with as many decimal places as they need. Shares are rounded to 0.1%, so
   they may not add up to 100%. If the total is zero, they're shown as `-`.
 - In a ranking, a tie goes to the larger charge with callees. Any other tie, there or in a
-  comparison, goes to the bar that's read first. Paths that can't be matched come after those that can.
+  comparison, goes to the bar that's read first. Paths that can't be matched come after those that can,
+  with the largest own charge first.
 - A clip mark stands for at least one character, so `draw~` doesn't fit `draw`.
 - An unresolved name doesn't stop the run. It gets a warning, and the exit code is 0.
 - A label such as `~sync` is a destructor only if it fits no other name in the legend or on a bar, so

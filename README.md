@@ -43,15 +43,22 @@ have the path, and `?` that the path has an unresolved name, so it can't be matc
 
     $ out/wakeups compare examples/before.txt examples/after.txt
     wakeups: examples/after.txt:5:53: warning: "ble~" could be "ble_sync" or "ble_scan", so each such bar is counted by itself
-    before µC  after µC  change  call path
-          148       294    +146  on_wrist_raise > ble_sync > spi_write
-          192        81    -111  on_wrist_raise > draw_face > spi_write
-           92        61     -31  on_wrist_raise
-          115       120      +5  on_wrist_raise > ble_sync
-           74        74       0  on_wrist_raise > draw_face
-            -        65       ?  on_wrist_raise > ble~ (unresolved at 5:53)
-            1         1       0  (idle)
-          622       696     +74  (total)
+    before µC  after µC   change  call path
+          148       294     +146  on_wrist_raise > ble_sync > spi_write
+          192        81     -111  on_wrist_raise > draw_face > spi_write
+           92        61      -31  on_wrist_raise
+          115       120  +5..+70  on_wrist_raise > ble_sync
+           74        74        0  on_wrist_raise > draw_face
+            -        65        ?  on_wrist_raise > ble~ (unresolved at 5:53)
+            1         1        0  (idle)
+          622       696      +74  (total)
+
+A change is a range if an unresolved path *may be* that path, as `ble~` may be `ble_sync` here. Its low
+end gives the path the own charges of all such paths in the first chart, and its high end those in the
+second. An unresolved bar may be any name that its label fits, whichever chart has it, or only the
+meanings of its `=` lines if it has any. A path may be another if they're equally long, and each of its
+bars has that step's name or may be it. Changes are ordered by the least size that they can have, and
+then by the greatest.
 
 ## The chart
 

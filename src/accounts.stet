@@ -193,6 +193,42 @@ pub spec fn shares_path(chart: Chart, i: Size, j: Size) -> Bool {
   }
 }
 
+// These two list the routines on a path, from its end up to the top.
+pub spec fn call_path(chart: Chart, call: Size) -> [Routine] {
+  decreases call
+
+  routine = chart.naming.routines.get(call) else return []
+  caller = chart.tree.calls[call].caller else return [routine]
+  [routine] + call_path(chart, caller)
+}
+
+pub spec fn account_path(list: [Account], number: Size) -> [Routine] {
+  decreases number
+
+  account = list.get(number) else return []
+  if account.caller is some(caller) and caller < number {
+    [account.routine] + account_path(list, caller)
+  } else {
+    [account.routine]
+  }
+}
+
+// Says for each account whether every name in its path is known. Callers come before callees.
+pub fn resolved_paths(list: [Account]) -> List<Bool> {
+  claim result.size == list.size
+  claim every number in 0..list.size {
+    result[number] == account_path(list, number).all(routine => routine is :named(_))
+  }
+
+  var is_resolved = List<Bool>()
+  for account in list {
+    is_caller_resolved = if account.caller is some(caller) { is_resolved[caller] } else { true }
+    is_resolved.push(is_caller_resolved and account.routine is :named(_))
+  }
+
+  is_resolved
+}
+
 // Says whether two of the chart's calls share an account just when they share a path.
 pub spec fn is_grouped(chart: Chart, numbers: [Size]) -> Bool {
   numbers.size == chart.tree.calls.size and every i, left in numbers {

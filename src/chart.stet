@@ -14,6 +14,7 @@ import ./units { Charge }
 pub data Chart {
   charges: List<Charge>,  // one for each slice
   tree: CallTree,
+  legend: Legend,
   naming: Naming,
   skipped: List<Warning>,  // one for each comment that holds a bar
 } where naming.routines.size == tree.calls.size
@@ -265,7 +266,7 @@ fn Draft.finish(take self) -> Chart {
 
   charges = currents.nanoamperes.map(current => i128(current) * nanoseconds)
   naming = routines.identify(@tree.calls, @legend)
-  Chart { charges, tree: @tree, naming, skipped: @skipped }
+  Chart { charges, tree: @tree, legend: @legend, naming, skipped: @skipped }
 }
 
 fn rejected(message: Str) -> Rejected { Rejected { place: none, message } }

@@ -1,8 +1,11 @@
 // Compares the charge that each call path used in two charts.
 part proofs/comparison
 
-import ./accounts { Account, calls_in, is_filed, is_grouped, is_same_path, shares_path }
+import ./accounts {
+  Account, account_path, call_path, calls_in, is_filed, is_grouped, is_same_path, shares_path,
+}
 import ./chart { Chart }
+import ./doubts
 import ./ledger { idle_charge, own_charge }
 import ./routines { Routine }
 import ./units { Charge }
@@ -13,13 +16,25 @@ pub fn Pair.change(self) -> Charge { @after - @before }
 
 // A path is comparable unless it has an unresolved name, when the other chart may or may not have
 // it. `first_before` and `first_after` are its first call in each chart, if it has any there.
+// `doubtful` has the own charges of each chart's unresolved paths that may be this one.
 pub data Row {
   account: Size,
   own: Pair,
+  doubtful: Pair,
   first_before: Size?,
   first_after: Size?,
   is_comparable: Bool,
 }
+
+pub data Range { low: Charge, high: Charge }
+
+pub fn Row.change(self) -> Range {
+  Range { low: @own.change() - @doubtful.before, high: @own.change() + @doubtful.after }
+}
+
+fn Range.least_size(self) -> Charge { max(max(@low, -@high), 0) }
+
+fn Range.greatest_size(self) -> Charge { max(-@low, @high) }
 
 pub data Comparison { accounts: List<Account>, rows: List<Row>, idle: Pair, total: Pair }
 
@@ -48,19 +63,23 @@ pub fn compare(before: Chart, after: Chart) -> Comparison {
       and is_labeled(after, row.first_after, result.accounts, row)
   }
 
-  // The largest change comes first, and the paths that can't be compared come last.
+  // The change that's sure to be largest comes first, and the paths that can't be compared come
+  // last.
   claim every i in 1..result.rows.size { may_precede(result.rows[i - 1], result.rows[i]) }
 
   grouped = accounts.by_path(before, after)
   count = grouped.accounts.list.size
   earlier = ledger.settle(before, grouped.before, count)
   later = ledger.settle(after, grouped.after, count)
+  doubts_before = doubts.charges(before, grouped.before, grouped.accounts)
+  doubts_after = doubts.charges(after, grouped.after, grouped.accounts)
   in_before = accounts.first_calls(grouped.before, count)
   in_after = accounts.first_calls(grouped.after, count)
-  is_resolved = resolved_paths(grouped.accounts.list)
+  is_resolved = accounts.resolved_paths(grouped.accounts.list)
   var rows = List.filled_by(count, account => Row {
     account,
     own: Pair { before: earlier.balances[account], after: later.balances[account] },
+    doubtful: Pair { before: doubts_before[account], after: doubts_after[account] },
     first_before: in_before[account],
     first_after: in_after[account],
     is_comparable: is_resolved[account],
@@ -105,7 +124,9 @@ pub fn compare(before: Chart, after: Chart) -> Comparison {
     }
   }
 
-  rows.sort_by(row => (not row.is_comparable, -row.own.change().abs()))
+  rows.sort_by(
+    row => (not row.is_comparable, -row.change().least_size(), -row.change().greatest_size())
+  )
   Comparison {
     accounts: grouped.accounts.list,
     rows,
@@ -144,46 +165,21 @@ spec fn is_labeled(chart: Chart, first: Size?, list: [Account], row: Row) -> Boo
     and row.is_comparable == call_path(chart, call).all(routine => routine is :named(_))
 }
 
-// These two list the routines on a path, from its end up to the top.
-spec fn call_path(chart: Chart, call: Size) -> [Routine] {
-  decreases call
-
-  routine = chart.naming.routines.get(call) else return []
-  caller = chart.tree.calls[call].caller else return [routine]
-  [routine] + call_path(chart, caller)
-}
-
-spec fn account_path(list: [Account], number: Size) -> [Routine] {
-  decreases number
-
-  account = list.get(number) else return []
-  if account.caller is some(caller) and caller < number {
-    [account.routine] + account_path(list, caller)
-  } else {
-    [account.routine]
-  }
-}
-
 spec fn may_precede(a: Row, b: Row) -> Bool {
   if a.is_comparable != b.is_comparable { return a.is_comparable }
-  (a.own.after - a.own.before).abs() >= (b.own.after - b.own.before).abs()
+  if least(a) != least(b) { least(a) > least(b) } else { greatest(a) >= greatest(b) }
 }
 
-// Says for each account whether every name in its path is known. Callers come before callees.
-fn resolved_paths(list: [Account]) -> List<Bool> {
-  claim result.size == list.size
-  claim every number in 0..list.size {
-    result[number] == account_path(list, number).all(routine => routine is :named(_))
-  }
-
-  var is_resolved = List<Bool>()
-  for account in list {
-    is_caller_resolved = if account.caller is some(caller) { is_resolved[caller] } else { true }
-    is_resolved.push(is_caller_resolved and account.routine is :named(_))
-  }
-
-  is_resolved
+// These two give the sizes that a row's change can have.
+spec fn least(row: Row) -> Int {
+  if low(row) <= 0 <= high(row) { 0 } else { min(low(row).abs(), high(row).abs()) }
 }
+
+spec fn greatest(row: Row) -> Int { max(low(row).abs(), high(row).abs()) }
+
+spec fn low(row: Row) -> Int { row.own.after - row.own.before - row.doubtful.before }
+
+spec fn high(row: Row) -> Int { row.own.after - row.own.before + row.doubtful.after }
 
 // Writes a row's path from the top, as in "main > draw".
 pub fn Comparison.path(self, row: Row) -> Text {

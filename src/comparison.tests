@@ -99,3 +99,16 @@ test "a bar may be a name from the other chart, or only the meanings of its = li
     "       22        16      -6  (total)",
   ]
 }
+
+test "ranges of the same sizes stay in the order that they're read" {
+  top = "slice: 1 s\nuA| 1  | 2  | 4  | 3  |"
+  expect compared([top, "  [a1 ][b1 ]     [b~ ]"], [top, "  [a1 ][b1 ]     [a~ ]"])[1..3]
+    == ["        1         1   0..+3  a1", "        2         2   -3..0  b1"]
+}
+
+test "an unresolved destructor may be itself, and the other chart's = lines don't narrow a label" {
+  top = "slice: 1 s\nuA| 1  | 2  |"
+  before = [top, "  [~a ][bx ]", "legend:", "~a = ~a", "b~ = by"]
+  expect compared(before, [top, "  [~a ][b~ ]", "legend:", "za"])[1..3]
+    == ["        2         -   -2..0  bx", "        1         -   -1..0  ~a"]
+}

@@ -97,6 +97,13 @@ pub fn Legend.meaning(self, label: Str, drawn: [Text]) -> Meaning {
   }
 }
 
+// Returns the names that an unresolved bar with this label may have, of those that are given.
+pub fn Legend.choices(self, label: Str, names: [Text]) -> List<Text> {
+  if @keys.get(label) is some(given) { return given.keys() }
+  clip = Clip.read(label) else return [label]
+  names.filter(name => clip.fits(name))
+}
+
 fn fits(label: Str, name: Str) -> Bool {
   require is_clipped(label)
   claim result == could_be(label, name)

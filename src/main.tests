@@ -65,15 +65,15 @@ test "compare lists the largest changes first, and what it can't match last" wit
     expect run_command(each("compare before after", "compare - after"), input: before)
       == CommandResult {
         stdout: printed([
-          "before µC  after µC  change  call path",
-          "      148       294    +146  on_wrist_raise > ble_sync > spi_write",
-          "      192        81    -111  on_wrist_raise > draw_face > spi_write",
-          "       92        61     -31  on_wrist_raise",
-          "      115       120      +5  on_wrist_raise > ble_sync",
-          "       74        74       0  on_wrist_raise > draw_face",
-          "        -        65       ?  on_wrist_raise > ble~ (unresolved at 5:53)",
-          "        1         1       0  (idle)",
-          "      622       696     +74  (total)",
+          "before µC  after µC   change  call path",
+          "      148       294     +146  on_wrist_raise > ble_sync > spi_write",
+          "      192        81     -111  on_wrist_raise > draw_face > spi_write",
+          "       92        61      -31  on_wrist_raise",
+          "      115       120  +5..+70  on_wrist_raise > ble_sync",
+          "       74        74        0  on_wrist_raise > draw_face",
+          "        -        65        ?  on_wrist_raise > ble~ (unresolved at 5:53)",
+          "        1         1        0  (idle)",
+          "      622       696      +74  (total)",
         ]),
         stderr: `wakeups: after:5:53: warning: "ble~" could be "ble_sync" or "ble_scan", `
           + "so each such bar is counted by itself\n",

@@ -14,10 +14,10 @@ table Syllable | text: Str {
 }
 
 pub table Mark | text: Str {
-  tilde      | "~"
-  ellipsis   | "…"
-  two_dots   | ".."
-  three_dots | "..."
+  tilde        | "~"
+  ellipsis     | "…"
+  two_dots     | ".."
+  three_dots   | "..."
 }
 
 type Name = List<Syllable> where 1 <= it.size <= 4

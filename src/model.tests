@@ -74,32 +74,49 @@ fn charges_by_path(samples: [Sample]) -> Map<Text, Int> {
   charges
 }
 
+// Adds up the charges of the unresolved paths that may be this one. Of the labels that can't be
+// expanded, "b~" fits one name that's drawn, and "z.." fits none.
+fn doubtful_charge(samples: [Sample], path: Str) -> Int {
+  samples.sum(sample => {
+    labels = sample.stack.map(frame => frame.call.label)
+    names = labels.map(label => if label == :ambiguous { "beta" } else { label.routine })
+    if labels.has(:ambiguous) and names.join(" > ") == path { sample.charge } else { 0 }
+  })
+}
+
+// Sorts as a comparison's rows should.
+pub fn order_of(change: (Int, Int)?) -> (Int, Int) {
+  (low, high) = change else return (1, 1)
+  least = if low <= 0 <= high { 0 } else { min(low.abs(), high.abs()) }
+  (-least, -max(low.abs(), high.abs()))
+}
+
 test "compare agrees with the two runs that were drawn" (shared: List<Step>, a: Plan, b: Plan) {
   first = play(Plan { ..a, steps: shared + a.steps })
   second = play(Plan { ..b, steps: shared + b.steps })
   (before, after) = (charges_by_path(first.samples), charges_by_path(second.samples))
-  var expected = List<(Text, Int?, Int?, Int?)>()
+  var expected = List<(Text, Int?, Int?, (Int, Int)?)>()
   for path in Set.of(before.keys() + after.keys()) {
     (earlier, later) = (before.get(path), after.get(path))
     if path.contains("unresolved") {
       if earlier is some(charge) { expected.push((path, charge, none, none)) }
       if later is some(charge) { expected.push((path, none, charge, none)) }
     } else {
-      expected.push((path, earlier, later, (later else 0) - (earlier else 0)))
+      change = (later else 0) - (earlier else 0)
+      low = change - doubtful_charge(first.samples, path)
+      expected.push((path, earlier, later, (low, change + doubtful_charge(second.samples, path))))
     }
   }
 
   compared = comparison.compare(chart.read(first.chart()), chart.read(second.chart()))
   rows = cells(report.comparison_table(compared))
-    .map(row => (row[3], figure(row[0], "-"), figure(row[1], "-"), figure(row[2], "?")))
+    .map(row => (row[3], figure(row[0]), figure(row[1]), range_of(row[2])))
   expect rows.size == expected.size and Set.of(rows) == Set.of(expected)
-  expect rows[..rows.size - 2]
-    .map(row => if row.3 is some(change) { -change.abs() } else { 1 })
-    .is_sorted()
+  expect rows[..rows.size - 2].map(row => order_of(row.3)).is_sorted()
 }
 
-fn figure(cell: Str, blank: Str) -> Int? {
-  if cell == blank { none } else { attocoulombs(cell) }
+pub fn figure(cell: Str) -> Int? {
+  if cell == "-" { none } else { attocoulombs(cell) }
 }
 
 // Reads the two ends of a change, which are the same if it's one figure.

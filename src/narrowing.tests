@@ -1,10 +1,11 @@
 // Draws two captures of known routines with some names clipped, and checks what compare prints
 // against what really changed.
 import ./chart
+import ./clips { Clip }
 import ./comparison
 import ./drawing { Few }
 import ./merging { Mark, clip }
-import ./model { cells, range_of }
+import ./model { cells, figure, order_of, range_of }
 import ./report
 
 table Name | text: Str {
@@ -91,5 +92,38 @@ test "a capture shows no change from itself, however it's clipped" (clipped: Cap
   for row in compared(whole, clipped) + compared(clipped, whole) {
     (low, high) = range_of(row[2]) else continue
     expect low <= 0 <= high
+  }
+}
+
+fn Capture.may_be(self, title: Str, name: Str) -> Bool {
+  (label, some(_)) = title.cut(' ') else return title == name
+  text = @chart()
+  if text.contains("\n{label} = ") { return text.lines().has("{label} = {name}") }
+  Clip.read(label) is some(pattern) and pattern.fits(name)
+}
+
+// Adds up the figures in the capture's column, for the ? rows that may be the path.
+fn Capture.doubtful_charge(self, rows: [List<Text>], column: Int, path: Str) -> Int {
+  names = path.split_text(" > ")
+  rows.sum(row => {
+    titles = row[3].split_text(" > ")
+    may_be_path = titles.size == names.size
+      and List.filled_by(names.size, at => at).all(at => @may_be(titles[at], names[at]))
+    if row[2] == "?" and may_be_path { figure(row[column]) else 0 } else { 0 }
+  })
+}
+
+test "a range is no wider than the ? rows make it, and sets its row's place" (
+  before: Capture,
+  after: Capture,
+) {
+  rows = compared(before, after)
+  expect rows.map(row => order_of(range_of(row[2]))).is_sorted()
+  for row in rows {
+    (low, high) = range_of(row[2]) else continue
+    change = (figure(row[1]) else 0) - (figure(row[0]) else 0)
+    expect low == change - before.doubtful_charge(rows, 0, row[3])
+    expect high == change + after.doubtful_charge(rows, 1, row[3])
+    expect row[2].contains("..") == (low != high)
   }
 }

@@ -1,6 +1,6 @@
 // Lays results out as tables.
 import unicode
-import ./comparison { Comparison, Pair }
+import ./comparison { Comparison, Pair, Range }
 import ./ranking { Ranking }
 import ./units { Charge, format_charges }
 
@@ -35,7 +35,7 @@ expect share(1, 3) == "33.3%" and share(2, 3) == "66.7%" and share(0, 0) == "-"
 expect share(i128.max_value(), i128.max_value()) == "100.0%"
 
 pub fn comparison_table(compared: Comparison) -> Text {
-  figures = format_pairs(compared.rows.map(row => row.own) + [compared.idle, compared.total])
+  figures = format_figures(compared)
   var lines: List<List<Text>> = [["before µC", "after µC", "change", "call path"]]
   for at, row in compared.rows {
     lines.push([
@@ -56,11 +56,27 @@ pub fn comparison_table(compared: Comparison) -> Text {
 data Figures { before: Text, after: Text, change: Text }
 
 // All three columns get the same number of decimal places.
-fn format_pairs(pairs: [Pair]) -> List<Figures> {
-  texts = format_charges(pairs.flat_map(pair => [pair.before, pair.after, pair.change()]))
-  List.filled_by(pairs.size, at => Figures {
-    before: texts[3 * at],
-    after: texts[3 * at + 1],
-    change: if pairs[at].change() > 0 { "+{texts[3 * at + 2]}" } else { texts[3 * at + 2] },
+fn format_figures(compared: Comparison) -> List<Figures> {
+  pairs = compared.rows.map(row => row.own) + [compared.idle, compared.total]
+  changes = compared.rows.map(row => row.change()) + [exact(compared.idle), exact(compared.total)]
+  var charges = List<Charge>()
+  for at, pair in pairs {
+    charges.extend([pair.before, pair.after, changes[at].low, changes[at].high])
+  }
+
+  texts = format_charges(charges)
+  List.filled_by(pairs.size, at => {
+    var change = signed(changes[at].low, texts[4 * at + 2])
+    if changes[at].high != changes[at].low {
+      change.add("..{signed(changes[at].high, texts[4 * at + 3])}")
+    }
+
+    Figures { before: texts[4 * at], after: texts[4 * at + 1], change }
   })
+}
+
+fn exact(pair: Pair) -> Range { Range { low: pair.change(), high: pair.change() } }
+
+fn signed(change: Charge, text: Str) -> Text {
+  if change > 0 { "+{text}" } else { text }
 }
