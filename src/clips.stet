@@ -141,4 +141,16 @@ pub fn Clip.fits(self, name: [u8]) -> Bool {
   ending.size < name.size - used and name.ends_with(ending)
 }
 
+// Returns each run of `size` bytes that still shows, and each part that's shorter than that.
+pub fn Clip.pieces(self, size: Size) -> List<[u8]> {
+  var pieces = List<[u8]>()
+  for part in @parts {
+    length = min(size, part.end - part.start)
+    if length == 0 { continue }
+    for at in part.start..part.end - length + 1 { pieces.push(@label.bytes[at..at + length]) }
+  }
+
+  pieces
+}
+
 fn Clip.shown(self, k: Size) -> [u8] { @label.bytes[@parts[k].start..@parts[k].end] }

@@ -3,6 +3,7 @@
 import ./accounts { Account, Accounts }
 import ./chart { Chart }
 import ./ledger
+import ./name_index { NameIndex }
 import ./units { Charge }
 
 // Returns, for each account, the own charge of the chart's unresolved paths that may be its path.
@@ -23,7 +24,7 @@ pub fn charges(chart: Chart, numbers: [Size], filed: Accounts) -> List<Charge> {
   })
 
   balances = ledger.settle(chart, bills, spare + 1).balances
-  match_paths(filed.list, patterns.known, steps.by_name)
+  patterns.match_paths(filed.list, steps.by_name)
     .map(matched => matched.keys().sum(pattern => balances[pattern]))
 }
 
@@ -40,15 +41,16 @@ fn names_in(list: [Account]) -> List<Text> {
 // `numbers` gives the step of each call, and `by_name` the steps that have each name.
 data Steps { numbers: List<Size>, by_name: Map<Text, Set<Size>> }
 
-fn steps_of(chart: Chart, names: [Text]) -> Steps {
+fn steps_of(chart: Chart, take names: List<Text>) -> Steps {
   var labels = Set<Text>()
   for routine in chart.naming.routines {
     if routine is :unresolved(label, _) { labels.add(label) }
   }
 
+  index = NameIndex(names, labels.keys())
   var known = Set<List<Text>>(), by_label = Map<Text, Size>()
   for label in labels {
-    by_label[label] = number_of(edit known, chart.legend.choices(label, names))
+    by_label[label] = number_of(edit known, chart.legend.choices(label, index))
   }
 
   var numbers = List<Size>()
@@ -70,8 +72,8 @@ fn steps_of(chart: Chart, names: [Text]) -> Steps {
 // A path of steps. `caller` is the number of the pattern without its last step.
 data Pattern { step: Size, caller: Size? }
 
-// `numbers` gives the pattern of each call.
-data Patterns { known: Set<Pattern>, numbers: List<Size> }
+// `numbers` gives the pattern of each call, and `callees` the patterns that have each caller.
+data Patterns { known: Set<Pattern>, numbers: List<Size>, callees: Map<Size?, List<Size>> }
 
 fn patterns_of(chart: Chart, steps: [Size]) -> Patterns {
   var known = Set<Pattern>(), numbers = List<Size>()
@@ -80,7 +82,12 @@ fn patterns_of(chart: Chart, steps: [Size]) -> Patterns {
     numbers.push(number_of(edit known, pattern))
   }
 
-  Patterns { known, numbers }
+  var callees = Map<Size?, List<Size>>()
+  for number in 0..known.size {
+    callees.get_or_insert(known.key_at(number).caller, []).push(number)
+  }
+
+  Patterns { known, numbers, callees }
 }
 
 // Returns the key's position, and adds it if it's new.
@@ -92,19 +99,15 @@ fn number_of<K: Key + Copy>(edit known: Set<K>, key: K) -> Size {
 }
 
 // Returns the patterns that each account's path matches. Each extends one that its caller's does.
-fn match_paths(
-  list: [Account],
-  known: Set<Pattern>,
-  by_name: Map<Text, Set<Size>>,
-) -> List<Set<Size>> {
+fn Patterns.match_paths(self, list: [Account], by_name: Map<Text, Set<Size>>) -> List<Set<Size>> {
   var matches = List<Set<Size>>()
   for account in list {
     var matched = Set<Size>()
     if account.routine is :named(name) and by_name.get(name) is some(steps) {
       if account.caller is some(above) {
-        for caller in matches[above] { add_patterns(edit matched, known, steps, caller) }
+        for caller in matches[above] { @add_callees(edit matched, caller, steps) }
       } else {
-        add_patterns(edit matched, known, steps, none)
+        @add_callees(edit matched, none, steps)
       }
     }
 
@@ -114,8 +117,17 @@ fn match_paths(
   matches
 }
 
-fn add_patterns(edit matched: Set<Size>, known: Set<Pattern>, steps: Set<Size>, caller: Size?) {
-  for step in steps {
-    if known.position(Pattern { step, caller }) is some(number) { matched.add(number) }
+// Adds the patterns that have this caller and one of these steps. A caller may have very many
+// callees, and a name very many steps, so this goes through whichever are fewer.
+fn Patterns.add_callees(self, edit matched: Set<Size>, caller: Size?, steps: Set<Size>) {
+  callees = @callees.get(caller) else return
+  if callees.size <= steps.size {
+    for number in callees {
+      if steps.has(@known.key_at(number).step) { matched.add(number) }
+    }
+  } else {
+    for step in steps {
+      if @known.position(Pattern { step, caller }) is some(number) { matched.add(number) }
+    }
   }
 }

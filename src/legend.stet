@@ -1,5 +1,6 @@
 // Decides which routine a bar's label stands for.
 import ./clips { Clip, could_be, is_clipped }
+import ./name_index { NameIndex }
 
 // `ambiguous` holds the names that the label could stand for.
 pub type Meaning = certain(Text) | ambiguous(List<Text>) | unlisted
@@ -97,11 +98,11 @@ pub fn Legend.meaning(self, label: Str, drawn: [Text]) -> Meaning {
   }
 }
 
-// Returns the names that an unresolved bar with this label may have, of those that are given.
-pub fn Legend.choices(self, label: Str, names: [Text]) -> List<Text> {
+// Returns the names that an unresolved bar with this label may have, of those that are known.
+pub fn Legend.choices(self, label: Str, known: NameIndex) -> List<Text> {
   if @keys.get(label) is some(given) { return given.keys() }
   clip = Clip.read(label) else return [label]
-  names.filter(name => clip.fits(name))
+  known.fitting(clip)
 }
 
 fn fits(label: Str, name: Str) -> Bool {
