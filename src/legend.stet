@@ -33,13 +33,16 @@ pub spec fn Legend.says(self, label: Text, name: Text) -> Bool {
   @keys.get(label) is some(given) and given.has(name)
 }
 
-// `drawn` has the labels of the chart's bars, apart from the legend's keys. They may show a routine
-// that the legend lacks. No label is expanded to that routine, but one that fits it is ambiguous.
-pub fn Legend.meaning(self, label: Str, drawn: [Text]) -> Meaning {
+// `known` has the legend's names, and the labels of the chart's bars apart from the legend's keys.
+// Those may show a routine that the legend lacks. No label is expanded to that routine, but one
+// that fits it is ambiguous.
+pub fn Legend.meaning(self, label: Str, known: NameIndex) -> Meaning {
+  proved require every name in @names { known.names.has(name) }
+
   // A full name stands for itself, unless it could also be another known name, clipped.
   claim if not @keys.has(label) and not is_clipped(label) {
     (if result is :certain(name) { name == label })
-      and (result is :certain(_)) == has_no_rival(label, label, @names, drawn)
+      and (result is :certain(_)) == has_no_rival(label, label, @names, known.names)
   }
 
   // A key means what the legend says, unless it says two things.
@@ -50,13 +53,13 @@ pub fn Legend.meaning(self, label: Str, drawn: [Text]) -> Meaning {
   // A clipped label is expanded just when it fits a name in the legend, and no other known name.
   claim if not @keys.has(label) and is_clipped(label) {
     if result is :certain(name) {
-      @names.has(name) and is_only_fit(label, name, @names, drawn)
+      @names.has(name) and is_only_fit(label, name, @names, known.names)
     } else {
-      every name in @names { not is_only_fit(label, name, @names, drawn) }
+      every name in @names { not is_only_fit(label, name, @names, known.names) }
     }
   }
 
-  claim if result is :certain(name) { @leaves_no_doubt(label, name, drawn) }
+  claim if result is :certain(name) { @leaves_no_doubt(label, name, known.names) }
 
   if @keys.get(label) is some(given) {
     names = given.keys()
@@ -71,7 +74,8 @@ pub fn Legend.meaning(self, label: Str, drawn: [Text]) -> Meaning {
     return :certain(label)
   }
 
-  listed = @names.filter(name => clip.fits(name)).keys()
+  fitting = known.fitting(clip)
+  listed = fitting.filter(name => @names.has(name))
   choices = if is_clipped(label) {
     listed
   } else {
@@ -81,9 +85,8 @@ pub fn Legend.meaning(self, label: Str, drawn: [Text]) -> Meaning {
   first = choices.first() else return :unlisted
 
   // Among several choices, a clipped rival would often be one of them again.
-  rivals = drawn.filter(other => {
-    clip.fits(other)
-      and not @names.has(other)
+  rivals = fitting.filter(other => {
+    not @names.has(other)
       and if is_clipped(other) {
         choices.size == 1 and not fits(other, first)
       } else {

@@ -5,38 +5,44 @@ fn sample() -> Legend {
   legend
 }
 
+fn Legend.meaning_among(self, label: Str, drawn: [Text]) -> Meaning {
+  @meaning(label, NameIndex(@names.union(Set.of(drawn)).keys(), [Text(label)]))
+}
+
 test "a clipped name that fits one name is expanded" {
-  expect sample().meaning("ble_sy~", []) == :certain("ble_sync")
-  expect sample().meaning("dr…", ["draw_face", "main"]) == :certain("draw_face")
-  expect sample().meaning(each("hr", "heart~"), []) == :certain("heart_rate")
+  expect sample().meaning_among("ble_sy~", []) == :certain("ble_sync")
+  expect sample().meaning_among("dr…", ["draw_face", "main"]) == :certain("draw_face")
+  expect sample().meaning_among(each("hr", "heart~"), []) == :certain("heart_rate")
 }
 
 test "a name with no clip mark is left alone" {
-  expect sample().meaning("draw", []) == :certain("draw")
+  expect sample().meaning_among("draw", []) == :certain("draw")
 }
 
 test "a clipped name that fits two is ambiguous, even if the legend has only one of them" {
-  expect sample().meaning("ble_s~", []) == :ambiguous(["ble_sync", "ble_scan"])
-  expect sample().meaning("dr~", ["drain"]) == :ambiguous(["draw_face", "drain"])
+  expect sample().meaning_among("ble_s~", []) == :ambiguous(["ble_sync", "ble_scan"])
+  expect sample().meaning_among("dr~", ["drain"]) == :ambiguous(["draw_face", "drain"])
 }
 
 test "a destructor is ambiguous only if it could be one of the legend's other names, clipped" {
   var legend = sample()
   legend.add(none, "~Face")
-  expect legend.meaning("~Face", []) == :certain("~Face")
-  expect legend.meaning("~Timer", []) == :certain("~Timer")
-  expect legend.meaning("~sync", []) == :ambiguous(["~sync", "ble_sync"])
+  expect legend.meaning_among("~Face", []) == :certain("~Face")
+  expect legend.meaning_among("~Timer", []) == :certain("~Timer")
+  expect legend.meaning_among("~sync", []) == :ambiguous(["~sync", "ble_sync"])
   legend.add("~sync", "~sync")
-  expect legend.meaning("~sync", []) == :certain("~sync")
+  expect legend.meaning_among("~sync", []) == :certain("~sync")
 }
 
-test "only the legend expands a name" { expect sample().meaning("gps~", ["gps_fix"]) == :unlisted }
+test "only the legend expands a name" {
+  expect sample().meaning_among("gps~", ["gps_fix"]) == :unlisted
+}
 
 test "a key settles a clipped name, unless it's given two meanings" {
   var legend = sample()
   legend.add("ble_s~", "ble_scan")
   legend.add("ble_s~", "ble_scan")
-  expect legend.meaning("ble_s~", []) == :certain("ble_scan")
+  expect legend.meaning_among("ble_s~", []) == :certain("ble_scan")
   legend.add("ble_s~", "ble_sync")
-  expect legend.meaning("ble_s~", []) == :ambiguous(["ble_scan", "ble_sync"])
+  expect legend.meaning_among("ble_s~", []) == :ambiguous(["ble_scan", "ble_sync"])
 }

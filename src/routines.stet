@@ -1,6 +1,7 @@
 // Names the routine behind each bar of a chart.
 import ./calls { Bar, Call, Place }
 import ./legend { Legend, Meaning }
+import ./name_index { NameIndex }
 
 // An unresolved routine is known only by its label and where that's drawn.
 pub type Routine = named(Text) | unresolved(Text, Place)
@@ -21,7 +22,7 @@ pub data Naming { routines: List<Routine>, warnings: List<Warning> }
 pub fn identify(calls: [Call], legend: Legend) -> Naming {
   claim result.routines.size == calls.size
   claim every at, call in calls {
-    if legend.meaning(call.bar.label, drawn_labels(calls, legend)) is :certain(name) {
+    if legend.meaning(call.bar.label, known_names(calls, legend)) is :certain(name) {
       result.routines[at] == :named(name)
     } else {
       result.routines[at] == :unresolved(call.bar.label, call.bar.place)
@@ -35,8 +36,7 @@ pub fn identify(calls: [Call], legend: Legend) -> Naming {
     }
   }
 
-  drawn = drawn_labels(calls, legend)
-  lookups = look_up(calls, legend, drawn)
+  lookups = look_up(calls, legend, known_names(calls, legend))
 
   Naming {
     routines: calls.map(call => routine_of(call.bar, lookups[call.bar.label].meaning)),
@@ -46,19 +46,21 @@ pub fn identify(calls: [Call], legend: Legend) -> Naming {
 
 data Lookup { first_place: Place, meaning: Meaning }
 
-// Finding a label's meaning reads every known name, so it's only done once for each label.
-fn look_up(calls: [Call], legend: Legend, drawn: [Text]) -> Map<Text, Lookup> {
+// Finding a label's meaning may read every known name, so it's only done once for each label.
+fn look_up(calls: [Call], legend: Legend, known: NameIndex) -> Map<Text, Lookup> {
+  proved require every name in legend.names { known.names.has(name) }
+
   claim every call in calls { result.has(call.bar.label) }
-  claim every label, lookup in result { lookup.meaning == legend.meaning(label, drawn) }
+  claim every label, lookup in result { lookup.meaning == legend.meaning(label, known) }
   claim every label, lookup in result {
-    if lookup.meaning is :certain(name) { legend.leaves_no_doubt(label, name, drawn) }
+    if lookup.meaning is :certain(name) { legend.leaves_no_doubt(label, name, known.names) }
   }
 
   var lookups = Map<Text, Lookup>()
   for call in calls {
     label = call.bar.label
     if lookups.has(label) { continue }
-    lookups[label] = Lookup { first_place: call.bar.place, meaning: legend.meaning(label, drawn) }
+    lookups[label] = Lookup { first_place: call.bar.place, meaning: legend.meaning(label, known) }
   }
 
   lookups
@@ -68,16 +70,19 @@ fn routine_of(bar: Bar, meaning: Meaning) -> Routine {
   if meaning is :certain(name) { :named(name) } else { :unresolved(bar.label, bar.place) }
 }
 
-fn drawn_labels(calls: [Call], legend: Legend) -> List<Text> {
+fn known_names(calls: [Call], legend: Legend) -> NameIndex {
+  claim every name in legend.names { result.names.has(name) }
   claim every call in calls {
-    if not legend.keys.has(call.bar.label) { result.has(call.bar.label) }
+    if not legend.keys.has(call.bar.label) { result.names.has(call.bar.label) }
   }
 
-  claim every label in result {
-    not legend.keys.has(label) and any call in calls { call.bar.label == label }
+  claim every name in result.names {
+    legend.names.has(name)
+      or (not legend.keys.has(name) and any call in calls { call.bar.label == name })
   }
 
-  Set.of(calls.map(call => call.bar.label)).filter(label => not legend.keys.has(label)).keys()
+  drawn = Set.of(calls.map(call => call.bar.label)).filter(label => not legend.keys.has(label))
+  NameIndex(legend.names.union(drawn).keys(), drawn.keys())
 }
 
 const max_names_shown = 4

@@ -50,6 +50,10 @@ expect_range '-100.000..+100.000'
 draw 'task_#_run' '~k_#~' ''
 expect_range '-0.001..+0.001'
 
+# Each label fits two of the legend's 200,000 names.
+draw 'task_#_run' 'task_#_~' 'task_#_run,task_#_end'
+expect_range '-0.001..+0.001'
+
 # One caller fits every name, and has 100,000 different callees.
 draw 'task_#_run,leaf_#' 'ta~,leaf_#' ''
 expect_range '-0.001..+0.001'
