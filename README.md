@@ -121,8 +121,11 @@ Give it another name in the legend, as in `operator~ = bit_not`.
   the number of its bars.
 - A comparison's row has the path of its calls, and can be compared just when every name on it is
   resolved.
-- A ranking is in order of own charge. A comparison is in order of change, with the paths that can't
-  be compared last.
+- A resolved path's range is its change, widened by just the own charges of the unresolved paths that
+  may be it. Whichever names the unresolved bars turn out to have, of those that they may be, its true
+  change lies within that range.
+- A ranking is in order of own charge. A comparison is in order of the least size that each change can
+  have and then the greatest, with the paths that can't be compared last.
 - If the reader rejects a chart, no report is printed.
 
 **Only tested,** since the proofs stop there:
@@ -132,14 +135,16 @@ Give it another name in the legend, as in `operator~ = bit_not`.
 - Which comments get a warning.
 - That a whole chart that's well drawn is accepted, that any other kind of wrong line is rejected,
   and the place and wording of each rejection and warning.
-- Laying out and printing the figures and paths, the shares, the changes, the order of ties and the
-  exit codes.
+- Laying out and printing the figures and paths, the shares, the changes of idle and the total, the
+  order of ties and the exit codes.
 
 The tests draw generated runs as charts, in varied units, cell widths and placings of the brackets, and
 check the printed reports against what happened in them. They draw wrong bars in those charts, which
 have to be rejected at that bar, clip known names in generated ways, and paste a chart into generated
-bug reports. A damaged chart has to be read or rejected just as a slow, separate reader says. Scripts
-run charts of 200,000 slices and of 500,000 bars.
+bug reports, with a row outside its block or commented out. They compare captures whose names are
+clipped, and check each printed range against the true change. A damaged chart has to be read or
+rejected just as a slow, separate reader says. Scripts run charts of 200,000 slices, with half of them
+unresolved, and of 500,000 bars.
 
 **Checked at run time:** overflow, indexes and what each function requires of its caller, where they
 aren't proved. The proofs are about runs that finish, so they don't rule out a panic.

@@ -193,13 +193,17 @@ pub spec fn shares_path(chart: Chart, i: Size, j: Size) -> Bool {
   }
 }
 
-// These two list the routines on a path, from its end up to the top.
+// These three list the routines on a path, from its end up to the top.
 pub spec fn call_path(chart: Chart, call: Size) -> [Routine] {
+  named_path(chart, chart.naming.routines, call)
+}
+
+pub spec fn named_path(chart: Chart, names: [Routine], call: Size) -> [Routine] {
   decreases call
 
-  routine = chart.naming.routines.get(call) else return []
-  caller = chart.tree.calls[call].caller else return [routine]
-  [routine] + call_path(chart, caller)
+  if call >= names.size or call >= chart.tree.calls.size { return [] }
+  caller = chart.tree.calls[call].caller else return [names[call]]
+  [names[call]] + named_path(chart, names, caller)
 }
 
 pub spec fn account_path(list: [Account], number: Size) -> [Routine] {
@@ -213,20 +217,20 @@ pub spec fn account_path(list: [Account], number: Size) -> [Routine] {
   }
 }
 
+pub spec fn is_resolved(path: [Routine]) -> Bool { path.all(routine => routine is :named(_)) }
+
 // Says for each account whether every name in its path is known. Callers come before callees.
 pub fn resolved_paths(list: [Account]) -> List<Bool> {
   claim result.size == list.size
-  claim every number in 0..list.size {
-    result[number] == account_path(list, number).all(routine => routine is :named(_))
-  }
+  claim every number in 0..list.size { result[number] == is_resolved(account_path(list, number)) }
 
-  var is_resolved = List<Bool>()
+  var resolved = List<Bool>()
   for account in list {
-    is_caller_resolved = if account.caller is some(caller) { is_resolved[caller] } else { true }
-    is_resolved.push(is_caller_resolved and account.routine is :named(_))
+    is_caller_resolved = if account.caller is some(caller) { resolved[caller] } else { true }
+    resolved.push(is_caller_resolved and account.routine is :named(_))
   }
 
-  is_resolved
+  resolved
 }
 
 // Says whether two of the chart's calls share an account just when they share a path.

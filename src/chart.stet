@@ -17,7 +17,7 @@ pub data Chart {
   legend: Legend,
   naming: Naming,
   skipped: List<Warning>,  // one for each comment that holds a bar
-} where naming.routines.size == tree.calls.size
+} where naming.routines.size == tree.calls.size and charges.all(charge => charge >= 0)
 
 pub fn Chart.warnings(self) -> List<Warning> {
   (@skipped + @naming.warnings).sorted_by(warning => warning.place.line)

@@ -35,6 +35,30 @@ pub proof fn unmarked_is_itself(label: [u8], name: [u8]) {
   over_part(label, 0, label.size, name, 0)
 }
 
+pub spec fn is_piece_of(label: [u8], piece: [u8]) -> Bool {
+  any start in 0..=label.size {
+    is_shown(label, start, start + piece.size) and appears_at(label, piece, start)
+  }
+}
+
+pub spec fn holds(name: [u8], piece: [u8]) -> Bool {
+  any at in 0..=name.size { appears_at(name, piece, at) }
+}
+
+// What still shows of a name is in it.
+pub proof fn piece_is_held(label: [u8], piece: [u8], name: [u8]) {
+  require is_piece_of(label, piece), could_be(label, name)
+  claim holds(name, piece)
+
+  prove every start in 0..=label.size {
+    if is_shown(label, start, start + piece.size) and appears_at(label, piece, start) {
+      holds(name, piece)
+    }
+  } by {
+    up_to_piece(label, 0, name, 0, piece, start)
+  }
+}
+
 // The bytes start..end of a label.
 data Part { start: Size, end: Size }
 
@@ -143,11 +167,20 @@ pub fn Clip.fits(self, name: [u8]) -> Bool {
 
 // Returns each run of `size` bytes that still shows, and each part that's shorter than that.
 pub fn Clip.pieces(self, size: Size) -> List<[u8]> {
+  claim every piece in result { is_piece_of(@label, piece) }
+
   var pieces = List<[u8]>()
   for part in @parts {
+    invariant every piece in pieces { is_piece_of(@label, piece) }
+
     length = min(size, part.end - part.start)
     if length == 0 { continue }
-    for at in part.start..part.end - length + 1 { pieces.push(@label.bytes[at..at + length]) }
+    for at in part.start..part.end - length + 1 {
+      invariant every piece in pieces { is_piece_of(@label, piece) }
+
+      prove is_shown(@label, at, at + length)
+      pieces.push(@label.bytes[at..at + length])
+    }
   }
 
   pieces

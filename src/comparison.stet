@@ -2,10 +2,11 @@
 part proofs/comparison
 
 import ./accounts {
-  Account, account_path, call_path, calls_in, is_filed, is_grouped, is_same_path, shares_path,
+  Account, Accounts, account_path, call_path, calls_in, is_filed, is_grouped, is_same_path,
+  shares_path,
 }
 import ./chart { Chart }
-import ./doubts
+import ./doubts { doubtful_charge, is_possible, path_charge }
 import ./ledger { idle_charge, own_charge }
 import ./routines { Routine }
 import ./units { Charge }
@@ -29,6 +30,8 @@ pub data Row {
 pub data Range { low: Charge, high: Charge }
 
 pub fn Row.change(self) -> Range {
+  claim result.low == low(self) and result.high == high(self)
+
   Range { low: @own.change() - @doubtful.before, high: @own.change() + @doubtful.after }
 }
 
@@ -61,6 +64,10 @@ pub fn compare(before: Chart, after: Chart) -> Comparison {
   claim every row in result.rows {
     is_labeled(before, row.first_before, result.accounts, row)
       and is_labeled(after, row.first_after, result.accounts, row)
+  }
+
+  claim every row in result.rows {
+    has_range_of(before, after, account_path(result.accounts, row.account), row)
   }
 
   // The change that's sure to be largest comes first, and the paths that can't be compared come
@@ -116,14 +123,22 @@ pub fn compare(before: Chart, after: Chart) -> Comparison {
       and is_labeled(after, row.first_after, grouped.accounts.list, row)
   } by {
     if row.first_before is some(call) {
-      filed_under_path(before, grouped.before, grouped.accounts.list, call)
+      accounts.filed_under_path(before, grouped.before, grouped.accounts.list, call)
     }
 
     if row.first_after is some(call) {
-      filed_under_path(after, grouped.after, grouped.accounts.list, call)
+      accounts.filed_under_path(after, grouped.after, grouped.accounts.list, call)
     }
   }
 
+  prove every row in rows {
+    has_range_of(before, after, account_path(grouped.accounts.list, row.account), row)
+  } by {
+    resolved_account_is_path(before, grouped.before, grouped.accounts, row.account)
+    resolved_account_is_path(after, grouped.after, grouped.accounts, row.account)
+  }
+
+  prove every row in rows { low(row) <= high(row) }
   rows.sort_by(
     row => (not row.is_comparable, -row.change().least_size(), -row.change().greatest_size())
   )
@@ -132,6 +147,43 @@ pub fn compare(before: Chart, after: Chart) -> Comparison {
     rows,
     idle: Pair { before: earlier.idle, after: later.idle },
     total: Pair { before: before.charges.sum(), after: after.charges.sum() },
+  }
+}
+
+// Whichever names the unresolved bars turn out to have, of those that they may be, each resolved
+// path's true change lies within its range.
+pub proof fn true_change_is_in_range(before: Chart, after: Chart, was: [Routine], now: [Routine]) {
+  require is_possible(before, was), is_possible(after, now)
+  claim if compare(before, after) returns compared {
+    every row in compared.rows {
+      path = account_path(compared.accounts, row.account)
+      change = path_charge(after, now, path) - path_charge(before, was, path)
+      if row.is_comparable { low(row) <= change <= high(row) }
+    }
+  }
+
+  if compare(before, after) returns compared {
+    prove every row in compared.rows {
+      path = account_path(compared.accounts, row.account)
+      change = path_charge(after, now, path) - path_charge(before, was, path)
+      if row.is_comparable { low(row) <= change <= high(row) }
+    } by {
+      if row.is_comparable {
+        doubts.truth_is_within_doubt(before, was, account_path(compared.accounts, row.account))
+        doubts.truth_is_within_doubt(after, now, account_path(compared.accounts, row.account))
+      }
+    }
+  }
+}
+
+// Says whether a row that's compared has its path's known and doubtful charges.
+spec fn has_range_of(before: Chart, after: Chart, path: [Routine], row: Row) -> Bool {
+  if row.is_comparable {
+    accounts.is_resolved(path)
+      and row.own.before == path_charge(before, before.naming.routines, path)
+      and row.own.after == path_charge(after, after.naming.routines, path)
+      and row.doubtful.before == doubtful_charge(before, path)
+      and row.doubtful.after == doubtful_charge(after, path)
   }
 }
 
@@ -162,7 +214,7 @@ spec fn is_labeled(chart: Chart, first: Size?, list: [Account], row: Row) -> Boo
   call = first else return true
   call < chart.tree.calls.size
     and account_path(list, row.account) == call_path(chart, call)
-    and row.is_comparable == call_path(chart, call).all(routine => routine is :named(_))
+    and row.is_comparable == accounts.is_resolved(call_path(chart, call))
 }
 
 spec fn may_precede(a: Row, b: Row) -> Bool {

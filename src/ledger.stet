@@ -35,6 +35,24 @@ pub spec fn idle_charge(chart: Chart) -> Int {
   })
 }
 
+// Adding calls to a group never lowers its charge.
+pub proof fn own_charge_grows(chart: Chart, few: [Int], more: [Int]) {
+  require every call in 0..chart.tree.calls.size {
+    if few.has(call) { more.has(call) }
+  }
+
+  claim 0 <= own_charge(chart, few) <= own_charge(chart, more)
+}
+
+// No slice is charged to two groups that have no call in common.
+pub proof fn own_charges_add(chart: Chart, a: [Int], b: [Int], both: [Int]) {
+  require every call in 0..chart.tree.calls.size {
+    both.has(call) == (a.has(call) or b.has(call)) and not (a.has(call) and b.has(call))
+  }
+
+  claim own_charge(chart, both) == own_charge(chart, a) + own_charge(chart, b)
+}
+
 // Returns the call that pays for each slice, or none for a slice that's idle.
 pub fn payers(chart: Chart) -> List<Size?> {
   claim result.size == chart.charges.size

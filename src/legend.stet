@@ -75,7 +75,11 @@ pub fn Legend.meaning(self, label: Str, known: NameIndex) -> Meaning {
   }
 
   fitting = known.fitting(clip)
-  listed = fitting.filter(name => @names.has(name))
+  prove every other: Text {
+    fitting.has(other) == (known.names.has(other) and could_be(label, other))
+  }
+
+  listed = fitting.filter(name => @names.has(name)).keys()
   choices = if is_clipped(label) {
     listed
   } else {
@@ -85,7 +89,7 @@ pub fn Legend.meaning(self, label: Str, known: NameIndex) -> Meaning {
   first = choices.first() else return :unlisted
 
   // Among several choices, a clipped rival would often be one of them again.
-  rivals = fitting.filter(other => {
+  rivals = fitting.keys().filter(other => {
     not @names.has(other)
       and if is_clipped(other) {
         choices.size == 1 and not fits(other, first)
@@ -95,17 +99,47 @@ pub fn Legend.meaning(self, label: Str, known: NameIndex) -> Meaning {
   })
 
   if choices.size == 1 and rivals.is_empty() {
+    prove every other in @names { other == first or not could_be(label, other) } by {
+      prove if could_be(label, other) and other != label { choices.has(other) }
+    }
+
+    prove has_no_rival(label, first, @names, known.names) by {
+      prove every other in known.names { not rivals.has(other) }
+    }
+
     :certain(first)
   } else {
+    prove if choices.size > 1 {
+      choices[1] != first and @names.has(choices[1]) and could_be(label, choices[1])
+    }
+
+    prove if choices.size == 1 { not has_no_rival(label, first, @names, known.names) } by {
+      prove rivals.has(rivals[0]) and fitting.has(rivals[0])
+    }
+
     :ambiguous(choices + rivals)
   }
 }
 
+// Says whether an unresolved bar with this label may have this name.
+pub spec fn Legend.allows(self, label: Text, name: Text) -> Bool {
+  if @keys.has(label) { @says(label, name) } else { could_be(label, name) }
+}
+
 // Returns the names that an unresolved bar with this label may have, of those that are known.
 pub fn Legend.choices(self, label: Str, known: NameIndex) -> List<Text> {
+  claim every name in known.names { result.has(name) == @allows(label, name) }
+
   if @keys.get(label) is some(given) { return given.keys() }
-  clip = Clip.read(label) else return [label]
-  known.fitting(clip)
+  clip = Clip.read(label) else {
+    prove every name in known.names { could_be(label, name) == (name == label) } by {
+      clips.unmarked_is_itself(label, name)
+    }
+
+    return [label]
+  }
+
+  known.fitting(clip).keys()
 }
 
 fn fits(label: Str, name: Str) -> Bool {

@@ -51,3 +51,31 @@ proof fn same_account_shares_path(
     same_account_shares_path(accounts, chart, numbers, above_i, above_j)
   }
 }
+
+pub proof fn filed_under_path(chart: Chart, numbers: [Size], list: [Account], call: Size) {
+  require is_filed(chart, numbers, list), call < numbers.size
+  require every number, account in list {
+    if account.caller is some(caller) { caller < number }
+  }
+
+  claim account_path(list, numbers[call]) == call_path(chart, call)
+  decreases call
+
+  if chart.tree.calls[call].caller is some(caller) {
+    filed_under_path(chart, numbers, list, caller)
+  }
+}
+
+pub proof fn resolved_path_has_one_account(filed: Accounts, i: Size, j: Size) {
+  require i < filed.list.size, j < filed.list.size, is_resolved(account_path(filed.list, i))
+  claim (account_path(filed.list, i) == account_path(filed.list, j)) == (i == j)
+  decreases i
+
+  (left, right) = (account_path(filed.list, i), account_path(filed.list, j))
+  prove left[0] == filed.list[i].routine and right[0] == filed.list[j].routine
+  if filed.list[i].caller is some(above_i) and filed.list[j].caller is some(above_j) {
+    prove left[1..] == account_path(filed.list, above_i)
+      and right[1..] == account_path(filed.list, above_j)
+    resolved_path_has_one_account(filed, above_i, above_j)
+  }
+}

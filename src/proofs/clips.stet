@@ -96,3 +96,21 @@ proof fn last_part(label: [u8], start: Int, name: [u8], used: Int) {
     over_part(label, start, label.size, name, j)
   }
 }
+
+proof fn up_to_piece(label: [u8], i: Int, name: [u8], j: Int, piece: [u8], start: Int) {
+  require is_shown(label, start, start + piece.size), appears_at(label, piece, start)
+  require 0 <= i <= start, 0 <= j <= name.size
+  claim if matches_from(label, i, name, j) { holds(name, piece) }
+  decreases start - i
+
+  if i == start {
+    over_part(label, start, start + piece.size, name, j)
+    prove if matches_from(label, i, name, j) { appears_at(name, piece, j) }
+  } else {
+    prove every next in j..=name.size {
+      if matches_from(label, i + 1, name, next) { holds(name, piece) }
+    } by {
+      up_to_piece(label, i + 1, name, next, piece, start)
+    }
+  }
+}

@@ -18,16 +18,22 @@ proof fn account_is_path(chart: Chart, numbers: [Size], account: Int, first: Siz
   )
 }
 
-proof fn filed_under_path(chart: Chart, numbers: [Size], list: [Account], call: Size) {
-  require is_filed(chart, numbers, list), call < numbers.size
-  require every number, account in list {
-    if account.caller is some(caller) { caller < number }
+proof fn resolved_account_is_path(chart: Chart, numbers: [Size], filed: Accounts, account: Size) {
+  require is_filed(chart, numbers, filed.list), account < filed.list.size
+  claim if accounts.is_resolved(account_path(filed.list, account)) {
+    own_charge(chart, calls_in(numbers, account))
+      == path_charge(chart, chart.naming.routines, account_path(filed.list, account))
   }
 
-  claim account_path(list, numbers[call]) == call_path(chart, call)
-  decreases call
+  path = account_path(filed.list, account)
+  if accounts.is_resolved(path) {
+    prove every call, number in numbers {
+      (number == account) == (call_path(chart, call) == path)
+    } by {
+      accounts.filed_under_path(chart, numbers, filed.list, call)
+      accounts.resolved_path_has_one_account(filed, account, number)
+    }
 
-  if chart.tree.calls[call].caller is some(caller) {
-    filed_under_path(chart, numbers, list, caller)
+    prove identical(calls_in(numbers, account), doubts.calls_on(chart, chart.naming.routines, path))
   }
 }
