@@ -171,13 +171,9 @@ pub fn Clip.pieces(self, size: Size) -> List<[u8]> {
 
   var pieces = List<[u8]>()
   for part in @parts {
-    invariant every piece in pieces { is_piece_of(@label, piece) }
-
     length = min(size, part.end - part.start)
     if length == 0 { continue }
     for at in part.start..part.end - length + 1 {
-      invariant every piece in pieces { is_piece_of(@label, piece) }
-
       prove is_shown(@label, at, at + length)
       pieces.push(@label.bytes[at..at + length])
     }

@@ -63,6 +63,7 @@ pub proof fn truth_is_within_doubt(chart: Chart, truth: [Routine], path: [Routin
     true_path_is_possible(chart, truth, call)
   }
 
+  // The path's actual calls take in the known ones, and are all known or doubtful.
   ledger.own_charge_grows(chart, known, actual)
   ledger.own_charge_grows(chart, actual, known + doubtful)
   ledger.own_charges_add(chart, known, doubtful, known + doubtful)
@@ -310,7 +311,6 @@ fn Patterns.match_paths(self, list: [Account], by_name: Map<Text, Set<Size>>) ->
       }
     }
 
-    prove @are_matches(matched, account, matches, by_name)
     matches.push(matched)
   }
 

@@ -22,12 +22,8 @@ pub fn NameIndex.new(take names: List<Text>, labels: [Text]) -> NameIndex {
 
   var holders = Map<List<u8>, List<Size>>(), sizes = Set<Size>()
   for label in labels {
-    invariant every piece, _ in holders { sizes.has(piece.size) }
-
     clip = Clip.read(label) else continue
     for piece in clip.pieces(longest_piece) {
-      invariant every other, _ in holders { sizes.has(other.size) }
-
       _ = holders.get_or_insert(piece, [])
       sizes.add(piece.size)
     }

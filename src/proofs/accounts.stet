@@ -71,11 +71,7 @@ pub proof fn resolved_path_has_one_account(filed: Accounts, i: Size, j: Size) {
   claim (account_path(filed.list, i) == account_path(filed.list, j)) == (i == j)
   decreases i
 
-  (left, right) = (account_path(filed.list, i), account_path(filed.list, j))
-  prove left[0] == filed.list[i].routine and right[0] == filed.list[j].routine
   if filed.list[i].caller is some(above_i) and filed.list[j].caller is some(above_j) {
-    prove left[1..] == account_path(filed.list, above_i)
-      and right[1..] == account_path(filed.list, above_j)
     resolved_path_has_one_account(filed, above_i, above_j)
   }
 }

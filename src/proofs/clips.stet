@@ -105,7 +105,6 @@ proof fn up_to_piece(label: [u8], i: Int, name: [u8], j: Int, piece: [u8], start
 
   if i == start {
     over_part(label, start, start + piece.size, name, j)
-    prove if matches_from(label, i, name, j) { appears_at(name, piece, j) }
   } else {
     prove every next in j..=name.size {
       if matches_from(label, i + 1, name, next) { holds(name, piece) }

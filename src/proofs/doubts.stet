@@ -97,38 +97,9 @@ proof fn matched_is_possible(
   decreases call
 
   (bar, account) = (chart.naming.routines[call], filed.list[number])
-  prove matches[number].has(patterns.numbers[call])
-    == patterns.is_match(patterns.numbers[call], account, matches[..number], steps.by_name)
-  (path, other) = (call_path(chart, call), account_path(filed.list, number))
-  prove path[0] == bar and other[0] == account.routine
   if chart.tree.calls[call].caller is some(caller) and account.caller is some(above) {
     matched_is_possible(chart, filed, names, steps, patterns, matches, caller, above)
-    one_more_step(
-      chart.legend,
-      bar,
-      call_path(chart, caller),
-      account.routine,
-      account_path(filed.list, above),
-    )
   }
-}
-
-proof fn one_more_step(
-  legend: Legend,
-  bar: Routine,
-  path: [Routine],
-  name: Routine,
-  other: [Routine],
-) {
-  claim may_be_path(legend, [bar] + path, [name] + other)
-    == (may_be(legend, bar, name) and may_be_path(legend, path, other))
-
-  prove every at in 0..min(path.size, other.size) {
-    may_be(legend, ([bar] + path)[at + 1], ([name] + other)[at + 1])
-      == may_be(legend, path[at], other[at])
-  }
-
-  prove may_be(legend, ([bar] + path)[0], ([name] + other)[0]) == may_be(legend, bar, name)
 }
 
 spec fn billed_calls(bills: [Size], chosen: Set<Size>) -> [Int] {
@@ -154,13 +125,10 @@ proof fn bills_add(chart: Chart, bills: [Size], balances: [Charge], chosen: [Siz
   claim billed_to(balances, chosen) == own_charge(chart, calls) and own_charge(chart, calls) >= 0
   decreases chosen.size
 
-  ledger.own_charge_grows(chart, calls, calls)
   if chosen.last() is some(last) {
     others = calls.filter(call => bills.get(call) != last)
     bills_add(chart, bills, balances, chosen[..chosen.size - 1], others)
     ledger.own_charges_add(chart, others, calls_in(bills, last), calls)
-  } else {
-    ledger.own_charges_add(chart, calls, calls, calls)
   }
 }
 
@@ -171,9 +139,6 @@ proof fn no_doubt(chart: Chart, path: [Routine]) {
   prove every call in 0..chart.tree.calls.size { is_resolved(call_path(chart, call)) } by {
     path_is_resolved(chart, call)
   }
-
-  calls = doubtful_calls(chart, path)
-  ledger.own_charges_add(chart, calls, calls, calls)
 }
 
 proof fn path_is_resolved(chart: Chart, call: Size) {
@@ -193,14 +158,5 @@ proof fn true_path_is_possible(chart: Chart, truth: [Routine], call: Size) {
 
   decreases call
 
-  if chart.tree.calls[call].caller is some(caller) {
-    true_path_is_possible(chart, truth, caller)
-    one_more_step(
-      chart.legend,
-      chart.naming.routines[call],
-      call_path(chart, caller),
-      truth[call],
-      named_path(chart, truth, caller),
-    )
-  }
+  if chart.tree.calls[call].caller is some(caller) { true_path_is_possible(chart, truth, caller) }
 }
