@@ -136,6 +136,8 @@ pub fn compare(before: Chart, after: Chart) -> Comparison {
   } by {
     resolved_account_is_path(before, grouped.before, grouped.accounts, row.account)
     resolved_account_is_path(after, grouped.after, grouped.accounts, row.account)
+    doubts.only_resolved_is_doubted(before, account_path(grouped.accounts.list, row.account))
+    doubts.only_resolved_is_doubted(after, account_path(grouped.accounts.list, row.account))
   }
 
   prove every row in rows { low(row) <= high(row) }
@@ -176,7 +178,8 @@ pub proof fn true_change_is_in_range(before: Chart, after: Chart, was: [Routine]
   }
 }
 
-// Says whether a row that's compared has its path's known and doubtful charges.
+// Says whether a row that's compared has its path's known and doubtful charges. Any other row
+// has no doubtful charge, so it's ordered by its own.
 spec fn has_range_of(before: Chart, after: Chart, path: [Routine], row: Row) -> Bool {
   if row.is_comparable {
     accounts.is_resolved(path)
@@ -184,6 +187,8 @@ spec fn has_range_of(before: Chart, after: Chart, path: [Routine], row: Row) -> 
       and row.own.after == path_charge(after, after.naming.routines, path)
       and row.doubtful.before == doubtful_charge(before, path)
       and row.doubtful.after == doubtful_charge(after, path)
+  } else {
+    row.doubtful.before == 0 and row.doubtful.after == 0
   }
 }
 

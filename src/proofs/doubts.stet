@@ -160,3 +160,7 @@ proof fn true_path_is_possible(chart: Chart, truth: [Routine], call: Size) {
 
   if chart.tree.calls[call].caller is some(caller) { true_path_is_possible(chart, truth, caller) }
 }
+
+pub proof fn only_resolved_is_doubted(chart: Chart, path: [Routine]) {
+  claim is_resolved(path) or doubtful_charge(chart, path) == 0
+}
