@@ -266,6 +266,8 @@ fn Draft.finish(take self) -> Chart {
 
   charges = currents.nanoamperes.map(current => i128(current) * nanoseconds)
   naming = routines.identify(@tree.calls, @legend)
+
+  // allow(slow-guard): it's one more pass over the slices, once for each chart.
   Chart { charges, tree: @tree, legend: @legend, naming, skipped: @skipped }
 }
 

@@ -102,6 +102,8 @@ pub fn compare(before: Chart, after: Chart) -> Comparison {
       and is_own_charge(after, row.first_after, row.own.after)
   } by {
     account_is_path(before, grouped.before, account, row.first_before)
+
+    // The same goes for the second chart.
     account_is_path(after, grouped.after, account, row.first_after)
   }
 
@@ -127,6 +129,7 @@ pub fn compare(before: Chart, after: Chart) -> Comparison {
     }
 
     if row.first_after is some(call) {
+      // The same goes for the second chart.
       accounts.filed_under_path(after, grouped.after, grouped.accounts.list, call)
     }
   }
@@ -137,6 +140,8 @@ pub fn compare(before: Chart, after: Chart) -> Comparison {
     resolved_account_is_path(before, grouped.before, grouped.accounts, row.account)
     resolved_account_is_path(after, grouped.after, grouped.accounts, row.account)
     doubts.only_resolved_is_doubted(before, account_path(grouped.accounts.list, row.account))
+
+    // The same goes for the second chart.
     doubts.only_resolved_is_doubted(after, account_path(grouped.accounts.list, row.account))
   }
 
