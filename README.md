@@ -131,7 +131,7 @@ Give it another name in the legend, as in `operator~ = bit_not`.
 **Only tested,** since the proofs stop there:
 - Finding the chart in a bug report, reading a number and its unit, and how wide text is on a screen.
 - Reading the legend's lines, which includes telling a name from a list or from a damaged row of bars,
-  and passing that legend and the chart's bars on to be named.
+  and passing that legend and the chart's bars on to be named and compared.
 - Which comments get a warning.
 - That a whole chart that's well drawn is accepted, that any other kind of wrong line is rejected,
   and the place and wording of each rejection and warning.
