@@ -80,12 +80,21 @@ pub fn Legend.meaning(self, label: Str, known: NameIndex) -> Meaning {
   }
 
   listed = fitting.filter(name => @names.has(name)).keys()
+
+  // No name in the legend that fits is left out.
+  prove every name in @names {
+    if could_be(label, name) { listed.has(name) }
+  }
+
+  spec all_listed = listed
   choices = if is_clipped(label) {
     listed
   } else {
     [Text(label)] + listed.filter(name => name != label)
   }
 
+  // And each of those is a choice.
+  prove every name in all_listed { choices.has(name) }
   first = choices.first() else return :unlisted
 
   // Among several choices, a clipped rival would often be one of them again.
@@ -100,7 +109,7 @@ pub fn Legend.meaning(self, label: Str, known: NameIndex) -> Meaning {
 
   if choices.size == 1 and rivals.is_empty() {
     prove every other in @names { other == first or not could_be(label, other) } by {
-      prove if could_be(label, other) and other != label { choices.has(other) }
+      prove if could_be(label, other) { choices.has(other) }
     }
 
     prove has_no_rival(label, first, @names, known.names) by {
