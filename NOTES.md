@@ -5,25 +5,34 @@ None.
 
 ## Rules that must always hold
 1. Each time slice is charged once: to the deepest bar that's active in it, or else to idle.
-2. The charges in a report add up exactly to the chart's total. No charge is rounded.
+2. The charges in a report add up exactly to its total, which is the chart's, or with `--per` that of
+   the path's calls with their callees. No charge is rounded, and an average only as it's printed.
 3. Every bar below the top row lies within one caller. A bar that straddles two is rejected.
 4. An ambiguous clipped name is never merged with another routine, in one chart or across two.
 5. A comparison matches two calls only if their whole call paths are the same.
 6. A chart that can't be read without guessing is rejected, with its line, and no report is printed.
 7. Whichever names the unresolved bars turn out to have, of those that they may be, each resolved
-   path's true change lies within what's printed.
+   path's true change lies within what's printed. With averages, a range is rounded outward so that
+   this still holds, and a single figure is the true change, rounded to the nearest.
+8. Repeating a capture end to end changes none of its resolved paths' averages, nor its average total.
+9. The exit code is 4 just when the exact total rises by more than `--limit`, given that both charts
+   are accepted and the whole report is printed. Rounding never decides it.
 
 ## Other rules that a user would notice
 - A current has to be a whole number of nA, and a slice a whole number of ns. A finer one is
   rejected and not rounded. So is a slice, or a sum of readings, above 2^63 - 1 of those units.
 - A negative current, as on a charger, is rejected, since it isn't battery use.
-- Charges are printed in µC, with as many decimal places as they need. Shares are rounded to 0.1%, so
-  they may not add up to 100%. If the total is zero, they're shown as `-`.
+- Charges that aren't averaged are printed in µC, with as many decimal places as they need. Shares are
+  rounded to 0.1%, so they may not add up to 100%. If the total is zero, they're shown as `-`.
+- A limit is written as a reading is, so `.5`, `+5` and `1e3` exit 2, but it may have any number of
+  digits. If the first total is zero, any rise is more than a limit in percent.
+- A name in `--per PATH` may itself hold ` > `, as `f(set<set<int> > s)` does. If several of the first
+  chart's paths are written alike, PATH means the deepest, in both charts.
 - In a ranking, a tie goes to the larger charge with callees. Any other tie, there or in a
   comparison, goes to the bar that's read first. Paths that can't be matched come after those that can,
   with the largest own charge first.
 - A clip mark stands for at least one character, so `draw~` doesn't fit `draw`.
-- An unresolved name doesn't stop the run. It gets a warning, and the exit code is 0.
+- An unresolved name gets a warning, and doesn't stop the run unless its path may be that of `--per`.
 - A label such as `~sync` is a destructor only if it fits no other name in the legend or on a bar, so
   `~Timer` warns beside `startTimer`. In a label that's clipped elsewhere too, as in `~sy~`, any `~`
   may be a mark.
