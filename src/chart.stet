@@ -13,11 +13,19 @@ import ./units { Charge }
 
 pub data Chart {
   charges: List<Charge>,  // one for each slice
+  slice_nanoseconds: Int,
   tree: CallTree,
   legend: Legend,
   naming: Naming,
   skipped: List<Warning>,  // one for each comment that holds a bar
 } where naming.routines.size == tree.calls.size and charges.all(charge => charge >= 0)
+
+// In nanoseconds.
+pub fn Chart.duration(self) -> i128 {
+  claim result == @charges.size * @slice_nanoseconds
+
+  i128(@charges.size) * @slice_nanoseconds
+}
 
 pub fn Chart.warnings(self) -> List<Warning> {
   (@skipped + @naming.warnings).sorted_by(warning => warning.place.line)
@@ -56,10 +64,8 @@ spec fn is_read_from(chart: Chart, lines: [Line], outside: [Line]) -> Bool {
     (any line in lines { currents.is_drawn_in(line) })
       and has_every_bar(chart.tree, lines.filter(line => is_bar_row(line)), currents)
       and (every line in outside { not is_stray(line, currents) })
-      and any nanoseconds: Int {
-        (any line in lines { gives_slice(line, nanoseconds) })
-          and are_charges(chart.charges, currents, nanoseconds)
-      }
+      and (any line in lines { gives_slice(line, chart.slice_nanoseconds) })
+      and are_charges(chart.charges, currents, chart.slice_nanoseconds)
   }
 }
 
@@ -251,8 +257,8 @@ fn Draft.finish(take self) -> Chart {
   claim if succeeds {
     result.tree.calls == (old @tree).calls
       and old @currents is some(currents)
-      and old @slice_nanoseconds is some(nanoseconds)
-      and are_charges(result.charges, currents, nanoseconds)
+      and old @slice_nanoseconds == result.slice_nanoseconds
+      and are_charges(result.charges, currents, result.slice_nanoseconds)
   }
 
   currents = @currents else fail rejected("there's no current row, such as \"mA | 0.4 | 12 |\"")
@@ -268,7 +274,14 @@ fn Draft.finish(take self) -> Chart {
   naming = routines.identify(@tree.calls, @legend)
 
   // allow(slow-guard): it's one more pass over the slices, once for each chart.
-  Chart { charges, tree: @tree, legend: @legend, naming, skipped: @skipped }
+  Chart {
+    charges,
+    slice_nanoseconds: nanoseconds,
+    tree: @tree,
+    legend: @legend,
+    naming,
+    skipped: @skipped,
+  }
 }
 
 fn rejected(message: Str) -> Rejected { Rejected { place: none, message } }

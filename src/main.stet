@@ -1,6 +1,7 @@
 // The command line. Only this module reads or prints.
 import cli
 import io
+import ./averages { Basis }
 import ./calls { Place }
 import ./chart { Chart }
 import ./comparison
@@ -9,8 +10,12 @@ import ./report
 
 // Charges a watch's battery use to the calls in a text chart. A chart named - is standard input.
 type Command =
-  | rank(chart: cli.FileOrDash)  // rank routines by the charge that they used
+  | rank(chart: cli.FileOrDash, RankOptions)  // rank routines by the charge that they used
   | compare(before: cli.FileOrDash, after: cli.FileOrDash)  // compare two charts by call path
+
+data RankOptions {
+  average: Bool,  // divide each charge by the chart's duration
+}
 
 Command is cli.Cli
 
@@ -54,7 +59,11 @@ fn run(command: Command) {
   claim if succeeds { io.with_stdout returned _ }
 
   output = match command {
-    :rank(file) => report.ranking_table(ranking.rank(load(file)))
+    :rank(file, options) => {
+      basis: Basis = if options.average { :per_time } else { :whole }
+      loaded = load(file)
+      report.ranking_table(ranking.rank(loaded), basis, basis.divisor(loaded))
+    }
     :compare(before, after) => {
       if before.path() is none and after.path() is none {
         fail Failure.unreadable("only one chart can come from standard input")

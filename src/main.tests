@@ -220,3 +220,31 @@ test "other text in a report or a comment is ignored, even with brackets" with s
     }
   })
 }
+
+test "rank --average divides by the chart's duration" with scenarios {
+  drawn = printed([
+    "slice: 187.5 us",
+    "nA |   2002  |   6000  |    1    |   4000  |",
+    "   [tick              ]          [spi     ]",
+    "             [spi     ]",
+  ])
+  with_tool(() => {
+    expect run_command("rank --average -", input: drawn) == CommandResult {
+      stdout: printed([
+        "Average over 0.75 ms",
+        "own µA   share  with callees  calls  routine",
+        " 2.500   83.3%         2.500      2  spi",
+        " 0.501   16.7%         2.001      1  tick",
+        " 0.000    0.0%                       (idle)",
+        " 3.001  100.0%                       (total)",
+      ]),
+    }
+  })
+}
+
+test "a chart that takes no time is rejected before it's averaged" with scenarios {
+  with_tool(() => {
+    ran = run_command("rank --average -", input: each("slice: 1 s\nuA |", "slice: 0 s\nuA | 1 |"))
+    expect ran.exit_code == 1 and ran.stdout == ""
+  })
+}

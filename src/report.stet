@@ -1,13 +1,14 @@
 // Lays results out as tables.
 import unicode
+import ./averages { Basis }
 import ./comparison { Comparison, Pair, Range }
 import ./ranking { Ranking }
-import ./units { Charge, format_charges }
+import ./units { Charge, Divisor, format_charges }
 
-pub fn ranking_table(ranked: Ranking) -> Text {
-  own = format_charges(ranked.rows.map(row => row.own) + [ranked.idle, ranked.total])
-  with_callees = format_charges(ranked.rows.map(row => row.with_callees))
-  var lines: List<List<Text>> = [["own µC", "share", "with callees", "calls", "routine"]]
+pub fn ranking_table(ranked: Ranking, basis: Basis = :whole, divisor: Divisor = 1) -> Text {
+  own = format_column(ranked.rows.map(row => row.own) + [ranked.idle, ranked.total], basis, divisor)
+  with_callees = format_column(ranked.rows.map(row => row.with_callees), basis, divisor)
+  var lines: List<List<Text>> = [["own {basis.unit}", "share", "with callees", "calls", "routine"]]
   for at, row in ranked.rows {
     lines.push([
       own[at],
@@ -21,10 +22,25 @@ pub fn ranking_table(ranked: Ranking) -> Text {
   count = ranked.rows.size
   lines.push([own[count], share(ranked.idle, ranked.total), "", "", "(idle)"])
   lines.push([own[count + 1], share(ranked.total, ranked.total), "", "", "(total)"])
-  unicode.format_table(lines, [:right, :right, :right, :right])
+  caption(basis, [divisor]) + unicode.format_table(lines, [:right, :right, :right, :right])
 }
 
-// This is the only figure that's rounded.
+// The line above a table of averages.
+fn caption(basis: Basis, divisors: [Divisor]) -> Text {
+  amounts = match basis {
+    :whole => return ""
+    :per_time => divisors.map(duration => units.format_time(duration))
+  }
+
+  "Average over {amounts.join(" and ")}\n"
+}
+
+fn format_column(charges: [Charge], basis: Basis, divisor: Divisor) -> List<Text> {
+  if basis is :whole { return format_charges(charges) }
+  charges.map(charge => basis.average(charge, divisor).format(:half_up))
+}
+
+// A part and its total have the same divisor, so their averages have the same share.
 fn share(part: Charge, total: Charge) -> Text {
   if total == 0 { return "-" }
   tenths = part.mul_div(1000, total, :half_up) else panic("a part is no more than the total")

@@ -4,6 +4,9 @@ import unicode
 // In attocoulombs, which are nanoamperes times nanoseconds.
 pub type Charge = i128
 
+// What a chart's charges are divided by, such as its duration in nanoseconds.
+pub type Divisor = i128 where it > 0
+
 // A microcoulomb, which reports use, is 10^12 attocoulombs.
 const charge_places = 12
 
@@ -59,19 +62,26 @@ pub fn read_time(text: Str) -> Int {
   read_scaled(text.trim_suffix(unit), places)
 }
 
+// Writes a time exactly, in milliseconds, with no needless decimal places.
+pub fn format_time(nanoseconds: i128) -> Text {
+  (whole, fraction) = split_at_point(nanoseconds, 6)
+  if fraction.is_empty() { "{whole} ms" } else { "{whole}.{fraction} ms" }
+}
+
 // Writes each charge exactly, in microcoulombs, with the fewest decimal places that suit them all.
 pub fn format_charges(charges: [Charge]) -> List<Text> {
-  parts = charges.map(split_at_point)
+  parts = charges.map(charge => split_at_point(charge, charge_places))
   places = parts.map(((_, fraction)) => fraction.size).max() else 0
   parts.map(((whole, fraction)) => {
     if places == 0 { whole } else { "{whole}.{fraction.pad_end(places, '0')}" }
   })
 }
 
-// Returns a charge's whole microcoulombs with their sign, and its decimals up to the last nonzero.
-fn split_at_point(charge: Charge) -> (Text, Text) {
-  sign = if charge < 0 { "-" } else { "" }
-  digits = charge.abs().text().pad_start(charge_places + 1, '0')
-  point = digits.size - charge_places
+// Moves a number's point `places` to the left. Returns the whole part with its sign, and the
+// decimals up to the last nonzero.
+fn split_at_point(number: i128, places: Size) -> (Text, Text) {
+  sign = if number < 0 { "-" } else { "" }
+  digits = number.abs().text().pad_start(places + 1, '0')
+  point = digits.size - places
   ("{sign}{digits[..point]}", digits[point..].trim_end_chars("0"))
 }

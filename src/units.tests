@@ -38,3 +38,8 @@ test "a written charge reads back the same" (amounts: List<Int>) {
     expect i128.parse(whole + (fraction else "").pad_end(12, '0')) == amounts[at]
   }
 }
+
+test "a time is written exactly, in milliseconds" {
+  expect format_time(500_000_000) == "500 ms" and format_time(750_000) == "0.75 ms"
+  expect format_time(1) == "0.000001 ms"
+}

@@ -1,0 +1,26 @@
+// Says what a report's figures are: charges, or charges divided by something of their chart's.
+import big { Integer }
+import ./chart { Chart }
+import ./fractions { Fraction }
+import ./units { Charge, Divisor }
+
+// A charge over its divisor is `scale` times the figure in this unit. An attocoulomb for each
+// nanosecond is a nanoampere.
+pub table Basis | unit: Str | scale: Int {
+  whole         | "µC"      | 1_000_000_000_000
+  per_time      | "µA"      | 1_000
+}
+
+// Divides exactly, and gives the answer in the report's unit.
+pub fn Basis.average(self, charge: Charge, divisor: Divisor) -> Fraction {
+  claim result.numerator.value() == charge and result.denominator.value() == divisor * @scale
+
+  Fraction(Integer.from_i128(charge), Integer.from_i128(divisor).mul_int(@scale))
+}
+
+pub fn Basis.divisor(self, chart: Chart) -> Divisor {
+  match self {
+    :whole => 1
+    :per_time => chart.duration()
+  }
+}
