@@ -1,6 +1,7 @@
 // Says what a report's figures are: charges, or charges divided by something of their chart's.
 import big { Integer }
 import ./chart { Chart }
+import ./comparison { Divisors }
 import ./fractions { Fraction }
 import ./units { Charge, Divisor }
 
@@ -16,6 +17,15 @@ pub fn Basis.average(self, charge: Charge, divisor: Divisor) -> Fraction {
   claim result.numerator.value() == charge and result.denominator.value() == divisor * @scale
 
   Fraction(Integer.from_i128(charge), Integer.from_i128(divisor).mul_int(@scale))
+}
+
+// Gives one of a comparison's changes in the report's unit.
+pub fn Basis.change(self, change: Integer, divisors: Divisors) -> Fraction {
+  claim result.numerator.value() == change.value()
+  claim result.denominator.value() == divisors.before * divisors.after * @scale
+
+  both = Integer.from_i128(divisors.before).mul(Integer.from_i128(divisors.after))
+  Fraction(change, both.mul_int(@scale))
 }
 
 pub fn Basis.divisor(self, chart: Chart) -> Divisor {

@@ -1,6 +1,7 @@
 // Compares the charge that each call path used in two charts.
 part proofs/comparison
 
+import big { Integer, Nat }
 import ./accounts {
   Account, Accounts, account_path, call_path, calls_in, is_filed, is_grouped, is_same_path,
   shares_path,
@@ -9,11 +10,39 @@ import ./chart { Chart }
 import ./doubts { doubtful_charge, is_possible, path_charge }
 import ./ledger { idle_charge, own_charge }
 import ./routines { Routine }
-import ./units { Charge }
+import ./units { Charge, Divisor }
 
 pub data Pair { before: Charge, after: Charge }
 
-pub fn Pair.change(self) -> Charge { @after - @before }
+// What each chart's charges are divided by.
+pub data Divisors { before: Divisor = 1, after: Divisor = 1 }
+
+// The change from one average to the other is this, divided by the product of the divisors. All of
+// a comparison's changes have that denominator, so they can be ordered as whole numbers.
+pub spec fn Divisors.difference(self, before: Int, after: Int) -> Int {
+  after * @before - before * @after
+}
+
+pub fn Divisors.change(self, before: Charge, after: Charge) -> Integer {
+  claim result.value() == @difference(before, after)
+
+  times(after, @before).sub(times(before, @after))
+}
+
+fn times(a: i128, b: i128) -> Integer { Integer.from_i128(a).mul(Integer.from_i128(b)) }
+
+// The least and the most that a change can be, as numerators over the product of the divisors.
+pub data Range { low: Integer, high: Integer }
+
+pub fn Divisors.range(self, own: Pair, doubtful: Pair = Pair { before: 0, after: 0 }) -> Range {
+  claim result.low.value() == @difference(own.before + doubtful.before, own.after)
+  claim result.high.value() == @difference(own.before, own.after + doubtful.after)
+
+  Range {
+    low: @change(own.before + doubtful.before, own.after),
+    high: @change(own.before, own.after + doubtful.after),
+  }
+}
 
 // A path is comparable unless it has an unresolved name, when the other chart may or may not have
 // it. `first_before` and `first_after` are its first call in each chart, if it has any there.
@@ -22,26 +51,43 @@ pub data Row {
   account: Size,
   own: Pair,
   doubtful: Pair,
+  change: Range,
   first_before: Size?,
   first_after: Size?,
   is_comparable: Bool,
 }
 
-pub data Range { low: Charge, high: Charge }
+const zero: Nat = Nat.zero()
 
-pub fn Row.change(self) -> Range {
-  claim result.low == low(self) and result.high == high(self)
-
-  Range { low: @own.change() - @doubtful.before, high: @own.change() + @doubtful.after }
+fn Range.least_size(self) -> read Nat {
+  if not @low.negative { @low.magnitude } else if @high.negative { @high.magnitude } else { zero }
 }
 
-fn Range.least_size(self) -> Charge { max(max(@low, -@high), 0) }
+fn Range.greatest_size(self) -> read Nat {
+  if @low.magnitude.compare(@high.magnitude) > 0 { @low.magnitude } else { @high.magnitude }
+}
 
-fn Range.greatest_size(self) -> Charge { max(-@low, @high) }
+fn Row.outranks(self, other: Row) -> Bool {
+  claim if low(self) <= high(self) and low(other) <= high(other) {
+    result == not may_precede(other, self)
+  }
 
-pub data Comparison { accounts: List<Account>, rows: List<Row>, idle: Pair, total: Pair }
+  if @is_comparable != other.is_comparable { return @is_comparable }
+  by_least = @change.least_size().compare(other.change.least_size())
+  if by_least != 0 { return by_least > 0 }
+  @change.greatest_size().compare(other.change.greatest_size()) > 0
+}
 
-pub fn compare(before: Chart, after: Chart) -> Comparison {
+pub data Comparison {
+  accounts: List<Account>,
+  rows: List<Row>,
+  idle: Pair,
+  total: Pair,
+  divisors: Divisors,
+}
+
+pub fn compare(before: Chart, after: Chart, divisors: Divisors = Divisors {}) -> Comparison {
+  claim result.divisors == divisors
   claim result.total.before == before.charges.sum() and result.total.after == after.charges.sum()
   claim result.rows.sum(row => row.own.before) + result.idle.before == result.total.before
   claim result.rows.sum(row => row.own.after) + result.idle.after == result.total.after
@@ -70,6 +116,8 @@ pub fn compare(before: Chart, after: Chart) -> Comparison {
     has_range_of(before, after, account_path(result.accounts, row.account), row)
   }
 
+  claim every row in result.rows { is_change_of(divisors, row) }
+
   // The change that's sure to be largest comes first, and the paths that can't be compared come
   // last.
   claim every i in 1..result.rows.size { may_precede(result.rows[i - 1], result.rows[i]) }
@@ -83,13 +131,18 @@ pub fn compare(before: Chart, after: Chart) -> Comparison {
   in_before = accounts.first_calls(grouped.before, count)
   in_after = accounts.first_calls(grouped.after, count)
   is_resolved = accounts.resolved_paths(grouped.accounts.list)
-  var rows = List.filled_by(count, account => Row {
-    account,
-    own: Pair { before: earlier.balances[account], after: later.balances[account] },
-    doubtful: Pair { before: doubts_before[account], after: doubts_after[account] },
-    first_before: in_before[account],
-    first_after: in_after[account],
-    is_comparable: is_resolved[account],
+  var rows = List.filled_by(count, account => {
+    own = Pair { before: earlier.balances[account], after: later.balances[account] }
+    doubtful = Pair { before: doubts_before[account], after: doubts_after[account] }
+    Row {
+      account,
+      own,
+      doubtful,
+      change: divisors.range(own, doubtful),
+      first_before: in_before[account],
+      first_after: in_after[account],
+      is_comparable: is_resolved[account],
+    }
   })
 
   prove every account, row in rows {
@@ -146,33 +199,38 @@ pub fn compare(before: Chart, after: Chart) -> Comparison {
   }
 
   prove every row in rows { low(row) <= high(row) }
-  rows.sort_by(
-    row => (not row.is_comparable, -row.change().least_size(), -row.change().greatest_size())
-  )
+  rows.sort_with((a, b) => a.outranks(b))
   Comparison {
     accounts: grouped.accounts.list,
     rows,
     idle: Pair { before: earlier.idle, after: later.idle },
     total: Pair { before: before.charges.sum(), after: after.charges.sum() },
+    divisors,
   }
 }
 
 // Whichever names the unresolved bars turn out to have, of those that they may be, each resolved
 // path's true change lies within its range.
-pub proof fn true_change_is_in_range(before: Chart, after: Chart, was: [Routine], now: [Routine]) {
+pub proof fn true_change_is_in_range(
+  before: Chart,
+  after: Chart,
+  divisors: Divisors,
+  was: [Routine],
+  now: [Routine],
+) {
   require is_possible(before, was), is_possible(after, now)
-  claim if compare(before, after) returns compared {
+  claim if compare(before, after, divisors) returns compared {
     every row in compared.rows {
       path = account_path(compared.accounts, row.account)
-      change = path_charge(after, now, path) - path_charge(before, was, path)
+      change = divisors.difference(path_charge(before, was, path), path_charge(after, now, path))
       if row.is_comparable { low(row) <= change <= high(row) }
     }
   }
 
-  if compare(before, after) returns compared {
+  if compare(before, after, divisors) returns compared {
     prove every row in compared.rows {
       path = account_path(compared.accounts, row.account)
-      change = path_charge(after, now, path) - path_charge(before, was, path)
+      change = divisors.difference(path_charge(before, was, path), path_charge(after, now, path))
       if row.is_comparable { low(row) <= change <= high(row) }
     } by {
       if row.is_comparable {
@@ -239,9 +297,15 @@ spec fn least(row: Row) -> Int {
 
 spec fn greatest(row: Row) -> Int { max(low(row).abs(), high(row).abs()) }
 
-spec fn low(row: Row) -> Int { row.own.after - row.own.before - row.doubtful.before }
+spec fn low(row: Row) -> Int { row.change.low.value() }
 
-spec fn high(row: Row) -> Int { row.own.after - row.own.before + row.doubtful.after }
+spec fn high(row: Row) -> Int { row.change.high.value() }
+
+// Says whether the row's range is its change, widened by each chart's doubtful charge.
+spec fn is_change_of(divisors: Divisors, row: Row) -> Bool {
+  low(row) == divisors.difference(row.own.before + row.doubtful.before, row.own.after)
+    and high(row) == divisors.difference(row.own.before, row.own.after + row.doubtful.after)
+}
 
 // Writes a row's path from the top, as in "main > draw".
 pub fn Comparison.path(self, row: Row) -> Text {

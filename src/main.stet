@@ -4,17 +4,24 @@ import io
 import ./averages { Basis }
 import ./calls { Place }
 import ./chart { Chart }
-import ./comparison
+import ./comparison { Divisors }
 import ./ranking
 import ./report
+import ./units { format_time }
 
 // Charges a watch's battery use to the calls in a text chart. A chart named - is standard input.
 type Command =
-  | rank(chart: cli.FileOrDash, RankOptions)  // rank routines by the charge that they used
-  | compare(before: cli.FileOrDash, after: cli.FileOrDash)  // compare two charts by call path
+  // rank routines by the charge that they used
+  | rank(chart: cli.FileOrDash, RankOptions)
+  // compare two charts by call path
+  | compare(before: cli.FileOrDash, after: cli.FileOrDash, CompareOptions)
 
 data RankOptions {
   average: Bool,  // divide each charge by the chart's duration
+}
+
+data CompareOptions {
+  average: Bool,  // divide each charge by its chart's duration
 }
 
 Command is cli.Cli
@@ -51,6 +58,14 @@ fn load(file: cli.FileOrDash) -> Chart {
   loaded
 }
 
+fn warn_of_durations(before: Chart, after: Chart) {
+  if before.duration() == after.duration() { return }
+  durations = "{format_time(before.duration())} and {format_time(after.duration())}"
+  io.print_error(
+    "wakeups: warning: the charts last {durations}. Use --average to compare their average currents"
+  )
+}
+
 fn run(command: Command) {
   // No report is printed unless each chart was accepted, and a rejection is never passed over.
   claim never uses Stdout except [io.with_stdout]
@@ -64,12 +79,16 @@ fn run(command: Command) {
       loaded = load(file)
       report.ranking_table(ranking.rank(loaded), basis, basis.divisor(loaded))
     }
-    :compare(before, after) => {
+    :compare(before, after, options) => {
       if before.path() is none and after.path() is none {
         fail Failure.unreadable("only one chart can come from standard input")
       }
 
-      report.comparison_table(comparison.compare(load(before), load(after)))
+      basis: Basis = if options.average { :per_time } else { :whole }
+      (first, second) = (load(before), load(after))
+      if basis is :whole { warn_of_durations(first, second) }
+      divisors = Divisors { before: basis.divisor(first), after: basis.divisor(second) }
+      report.comparison_table(comparison.compare(first, second, divisors), basis)
     }
   }
 

@@ -94,6 +94,8 @@ test "charts with different units and slices are compared by charge" with scenar
         "     0.00      0.00    0.00  (idle)",
         "     4.00      3.25   -0.75  (total)",
       ]),
+      stderr: "wakeups: warning: the charts last 2000 ms and 1000 ms. "
+        + "Use --average to compare their average currents\n",
     }
   })
 }
@@ -246,5 +248,87 @@ test "a chart that takes no time is rejected before it's averaged" with scenario
   with_tool(() => {
     ran = run_command("rank --average -", input: each("slice: 1 s\nuA |", "slice: 0 s\nuA | 1 |"))
     expect ran.exit_code == 1 and ran.stdout == ""
+  })
+}
+
+const one_tick: Str = """
+  slice: 10 ms
+  mA |    5    |    1    |
+     [tick    ]
+  """
+
+const two_ticks: Str = """
+  slice: 5 ms
+  mA |  4  |  4  |  1  |  1  |  4  |  4  |  1  |  1  |
+     [tick      ]            [tick      ]
+  """
+
+fn run_compare(options: Str, first: Str, second: Str) -> CommandResult {
+  write_file("a", first)
+  write_file("b", second)
+  run_command("compare {options} a b")
+}
+
+test "compare --average divides each chart by its own duration" with scenarios {
+  with_tool(() => {
+    expect run_compare("--average", one_tick, two_ticks) == CommandResult {
+      stdout: printed([
+        "Average over 20 ms and 40 ms",
+        "before µA  after µA    change  call path",
+        " 2500.000  2000.000  -500.000  tick",
+        "  500.000   500.000     0.000  (idle)",
+        " 3000.000  2500.000  -500.000  (total)",
+      ]),
+    }
+  })
+}
+
+test "compare warns if the durations differ and nothing is averaged" with scenarios {
+  with_tool(() => {
+    expect run_compare("", one_tick, two_ticks) == CommandResult {
+      stdout: printed([
+        "before µC  after µC  change  call path",
+        "       50        80     +30  tick",
+        "       10        20     +10  (idle)",
+        "       60       100     +40  (total)",
+      ]),
+      stderr: "wakeups: warning: the charts last 20 ms and 40 ms. "
+        + "Use --average to compare their average currents\n",
+    }
+
+    expect run_compare("", one_tick, "slice: 20 ms\nmA | 1 |").stderr == ""
+  })
+}
+
+const ble_legend: Str = "legend:\n  ble_sync\n  ble_scan"
+
+test "a range of averages is rounded outward" with scenarios {
+  first = printed([
+    "slice: 1 ms",
+    "uA |    9    |    11   |    2    |",
+    "   [main                        ]",
+    "             [ble_scan][ble~    ]",
+    ble_legend,
+  ])
+  second = printed([
+    "slice: 1 ms",
+    "uA |    7    |    7    |    7    |    20   |    20   |    3    |    0    |",
+    "   [main                                                      ]",
+    "                                 [ble_scan          ][ble_s~  ]",
+    ble_legend,
+  ])
+  with_tool(() => {
+    ran = run_compare("--average", first, second)
+    expect ran.exit_code == 0
+    expect ran.stdout == printed([
+      "Average over 3 ms and 7 ms",
+      "before µA  after µA          change  call path",
+      "    3.667     5.714  +1.380..+2.477  main > ble_scan",
+      "    3.000     3.000           0.000  main",
+      "    0.667         -               ?  main > ble~ (unresolved at 4:24)",
+      "        -     0.429               ?  main > ble_s~ (unresolved at 4:54)",
+      "    0.000     0.000           0.000  (idle)",
+      "    7.333     9.143          +1.810  (total)",
+    ])
   })
 }

@@ -1,7 +1,8 @@
 // Lays results out as tables.
+import big { Integer }
 import unicode
 import ./averages { Basis }
-import ./comparison { Comparison, Pair, Range }
+import ./comparison { Comparison, Divisors, Pair, Range }
 import ./ranking { Ranking }
 import ./units { Charge, Divisor, format_charges }
 
@@ -50,9 +51,11 @@ fn share(part: Charge, total: Charge) -> Text {
 expect share(1, 3) == "33.3%" and share(2, 3) == "66.7%" and share(0, 0) == "-"
 expect share(i128.max_value(), i128.max_value()) == "100.0%"
 
-pub fn comparison_table(compared: Comparison) -> Text {
-  figures = format_figures(compared)
-  var lines: List<List<Text>> = [["before µC", "after µC", "change", "call path"]]
+pub fn comparison_table(compared: Comparison, basis: Basis = :whole) -> Text {
+  figures = format_figures(compared, basis)
+  var lines: List<List<Text>> = [
+    ["before {basis.unit}", "after {basis.unit}", "change", "call path"],
+  ]
   for at, row in compared.rows {
     lines.push([
       if row.first_before is not none { figures[at].before } else { "-" },
@@ -66,18 +69,26 @@ pub fn comparison_table(compared: Comparison) -> Text {
   total = figures[compared.rows.size + 1]
   lines.push([idle.before, idle.after, idle.change, "(idle)"])
   lines.push([total.before, total.after, total.change, "(total)"])
-  unicode.format_table(lines, [:right, :right, :right])
+  caption(basis, [compared.divisors.before, compared.divisors.after])
+    + unicode.format_table(lines, [:right, :right, :right])
 }
 
 data Figures { before: Text, after: Text, change: Text }
 
-// All three columns get the same number of decimal places.
-fn format_figures(compared: Comparison) -> List<Figures> {
+fn format_figures(compared: Comparison, basis: Basis) -> List<Figures> {
+  divisors = compared.divisors
   pairs = compared.rows.map(row => row.own) + [compared.idle, compared.total]
-  changes = compared.rows.map(row => row.change()) + [exact(compared.idle), exact(compared.total)]
+  changes = compared.rows.map(row => row.change)
+    + [divisors.range(compared.idle), divisors.range(compared.total)]
+  if basis is :whole { return exact_figures(pairs, changes) }
+  List.filled_by(pairs.size, at => rounded_figures(pairs[at], changes[at], basis, divisors))
+}
+
+// All three columns get the same number of decimal places.
+fn exact_figures(pairs: [Pair], changes: [Range]) -> List<Figures> {
   var charges = List<Charge>()
   for at, pair in pairs {
-    charges.extend([pair.before, pair.after, changes[at].low, changes[at].high])
+    charges.extend([pair.before, pair.after, charge(changes[at].low), charge(changes[at].high)])
   }
 
   texts = format_charges(charges)
@@ -91,8 +102,27 @@ fn format_figures(compared: Comparison) -> List<Figures> {
   })
 }
 
-fn exact(pair: Pair) -> Range { Range { low: pair.change(), high: pair.change() } }
+fn charge(change: Integer) -> Charge {
+  change.to_i128() else panic("with no divisors, a change is one charge less another")
+}
 
-fn signed(change: Charge, text: Str) -> Text {
-  if change > 0 { "+{text}" } else { text }
+// A range is rounded outward, so that it still holds the true change.
+fn rounded_figures(own: Pair, range: Range, basis: Basis, divisors: Divisors) -> Figures {
+  low = basis.change(range.low, divisors)
+  change = if range.low == range.high {
+    signed(range.low, low.format(:half_up))
+  } else {
+    high = basis.change(range.high, divisors)
+    "{signed(range.low, low.format(:floor))}..{signed(range.high, high.format(:ceiling))}"
+  }
+
+  Figures {
+    before: basis.average(own.before, divisors.before).format(:half_up),
+    after: basis.average(own.after, divisors.after).format(:half_up),
+    change,
+  }
+}
+
+fn signed(change: Integer, text: Str) -> Text {
+  if change.sign() > 0 { "+{text}" } else { text }
 }
