@@ -135,6 +135,18 @@ pub spec fn Legend.allows(self, label: Text, name: Text) -> Bool {
   if @keys.has(label) { @says(label, name) } else { could_be(label, name) }
 }
 
+pub fn Legend.may_mean(self, label: Str, name: Str) -> Bool {
+  claim result == @allows(label, name)
+
+  if @keys.get(label) is some(given) { return given.has(name) }
+  clip = Clip.read(label) else {
+    proof clips.unmarked_is_itself(label, name)
+    return label == name
+  }
+
+  clip.fits(name)
+}
+
 // Returns the names that an unresolved bar with this label may have, of those that are known.
 pub fn Legend.choices(self, label: Str, known: NameIndex) -> List<Text> {
   claim every name in known.names { result.has(name) == @allows(label, name) }
