@@ -10,6 +10,7 @@ import ./units { Charge, Divisor }
 pub table Basis | unit: Str | scale: Int {
   whole         | "µC"      | 1_000_000_000_000
   per_time      | "µA"      | 1_000
+  per_call      | "µC/call" | 1_000_000_000_000
 }
 
 // Divides exactly, and gives the answer in the report's unit.
@@ -28,9 +29,11 @@ pub fn Basis.change(self, change: Integer, divisors: Divisors) -> Fraction {
   Fraction(change, both.mul_int(@scale))
 }
 
+// For a cost per call, the chart is an excerpt, whose top row has just the calls that are counted.
 pub fn Basis.divisor(self, chart: Chart) -> Divisor {
   match self {
     :whole => 1
     :per_time => chart.duration()
+    :per_call => chart.tree.calls.count(call => call.bar.depth == 0)
   }
 }

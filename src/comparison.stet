@@ -307,14 +307,16 @@ spec fn is_change_of(divisors: Divisors, row: Row) -> Bool {
     and high(row) == divisors.difference(row.own.before, row.own.after + row.doubtful.after)
 }
 
-// Writes a row's path from the top, as in "main > draw".
-pub fn Comparison.path(self, row: Row) -> Text {
+// Writes a row's path from the top, as in "main > draw". `callers` come before the chart's own
+// bars.
+pub fn Comparison.path(self, row: Row, callers: [Text]) -> Text {
   var titles = List<Text>(), next: Size? = row.account
   while next is some(number) {
     titles.push(@accounts[number].routine.title())
     next = @accounts[number].caller
   }
 
+  titles.append(callers.reversed())
   titles.reverse()
   titles.join(" > ")
 }

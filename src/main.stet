@@ -5,6 +5,7 @@ import ./averages { Basis }
 import ./calls { Place }
 import ./chart { Chart }
 import ./comparison { Divisors }
+import ./excerpts { CallPath }
 import ./ranking
 import ./report
 import ./units { format_time }
@@ -18,13 +19,21 @@ type Command =
 
 data RankOptions {
   average: Bool,  // divide each charge by the chart's duration
-}
+  per: Text?,     // give one call's cost, for a whole path such as "main > tick"
+} where not average or per is none, "--average and --per can't be used together"
 
 data CompareOptions {
   average: Bool,  // divide each charge by its chart's duration
-}
+  per: Text?,     // compare one call's cost, for a whole path such as "main > tick"
+} where not average or per is none, "--average and --per can't be used together"
 
 Command is cli.Cli
+RankOptions is cli.Cli { per as "--per PATH" }
+CompareOptions is cli.Cli { per as "--per PATH" }
+
+fn basis_for(average: Bool, per: Str?) -> Basis {
+  if per is not none { :per_call } else if average { :per_time } else { :whole }
+}
 
 // Each holds the message for the user.
 type Failure = rejected(Text) | unreadable(Text) | output_lost(Text)
@@ -58,12 +67,52 @@ fn load(file: cli.FileOrDash) -> Chart {
   loaded
 }
 
+// Keeps what the report covers, which is the whole chart unless there's a path.
+fn narrow(file: cli.FileOrDash, take whole: Chart, per: CallPath?) -> Chart {
+  path = per else return whole
+  excerpts.excerpt(whole, path) catch e {
+    quoted = "\"{path.join(" > ")}\""
+    fail Failure.rejected(match e {
+      :no_call => "{locate(file, none)}: no call has the path {quoted}"
+      :doubtful(place) =>
+        "{locate(file, place)}: this call may be {quoted}, so the number of those is unknown"
+    })
+  }
+}
+
 fn warn_of_durations(before: Chart, after: Chart) {
   if before.duration() == after.duration() { return }
   durations = "{format_time(before.duration())} and {format_time(after.duration())}"
   io.print_error(
     "wakeups: warning: the charts last {durations}. Use --average to compare their average currents"
   )
+}
+
+fn rank(file: cli.FileOrDash, options: RankOptions) -> Text {
+  whole = load(file)
+  path = options.per.map(text => excerpts.read_path(text, whole))
+  covered = narrow(file, whole, path)
+  basis = basis_for(options.average, options.per)
+  report.ranking_table(ranking.rank(covered), basis, basis.divisor(covered))
+}
+
+fn compare(before: cli.FileOrDash, after: cli.FileOrDash, options: CompareOptions) -> Text {
+  if before.path() is none and after.path() is none {
+    fail Failure.unreadable("only one chart can come from standard input")
+  }
+
+  whole_before = load(before)
+  whole_after = load(after)
+  path = options.per.map(text => excerpts.read_path(text, whole_before))
+  first = narrow(before, whole_before, path)
+  second = narrow(after, whole_after, path)
+  basis = basis_for(options.average, options.per)
+  if basis is :whole { warn_of_durations(first, second) }
+
+  divisors = Divisors { before: basis.divisor(first), after: basis.divisor(second) }
+  compared = comparison.compare(first, second, divisors)
+  callers: [Text] = if path is some(names) { names[..names.size - 1] } else { [] }
+  report.comparison_table(compared, basis, callers)
 }
 
 fn run(command: Command) {
@@ -74,22 +123,8 @@ fn run(command: Command) {
   claim if succeeds { io.with_stdout returned _ }
 
   output = match command {
-    :rank(file, options) => {
-      basis: Basis = if options.average { :per_time } else { :whole }
-      loaded = load(file)
-      report.ranking_table(ranking.rank(loaded), basis, basis.divisor(loaded))
-    }
-    :compare(before, after, options) => {
-      if before.path() is none and after.path() is none {
-        fail Failure.unreadable("only one chart can come from standard input")
-      }
-
-      basis: Basis = if options.average { :per_time } else { :whole }
-      (first, second) = (load(before), load(after))
-      if basis is :whole { warn_of_durations(first, second) }
-      divisors = Divisors { before: basis.divisor(first), after: basis.divisor(second) }
-      report.comparison_table(comparison.compare(first, second, divisors), basis)
-    }
+    :rank(file, options) => rank(file, options)
+    :compare(before, after, options) => compare(before, after, options)
   }
 
   io.with_stdout(add => add(output)) catch e {

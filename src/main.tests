@@ -332,3 +332,96 @@ test "a range of averages is rounded outward" with scenarios {
     ])
   })
 }
+
+test "compare --per gives one call's cost, under whole paths" with scenarios {
+  first = printed([
+    "slice: 1 ms",
+    "mA |    2    |    6    |    1    |    2    |    6    |    50   |",
+    "   [main                                            ][tick    ]",
+    "   [tick              ]          [tick              ]",
+    "             [spi     ]                    [spi     ]",
+  ])
+  second = printed([
+    "slice: 1 ms",
+    "mA |    2    |    12   |    1    |    2    |    12   |    2    |    90   |",
+    "   [main                                                      ]",
+    "   [tick              ][draw    ][tick              ][tick    ]",
+    "             [spi     ][spi     ]          [spi     ]",
+  ])
+  with_tool(() => {
+    expect run_compare("--per 'main > tick'", first, second) == CommandResult {
+      stdout: printed([
+        "Average over 2 calls and 3 calls",
+        "before µC/call  after µC/call  change  call path",
+        "         6.000          8.000  +2.000  main > tick > spi",
+        "         2.000          2.000   0.000  main > tick",
+        "         8.000         10.000  +2.000  (total)",
+      ]),
+    }
+  })
+}
+
+test "rank --per resolves names and gives warnings from the whole chart" with scenarios {
+  drawn = printed([
+    "slice: 1 ms",
+    "mA |    1    |    8    |    3    |    4    |    2    |    30   |    7    |",
+    "   [main                                                                ]",
+    "   [tick                        ][tick              ][ble_scan][ble_sync]",
+    "             [ble_sync][tick    ][ble_s~  ]",
+    "legend:",
+    "  ble_sync",
+  ])
+  with_tool(() => {
+    warning = `wakeups: standard input:5:34: warning: "ble_s~" could be "ble_sync" or "ble_scan", `
+      + "so each such bar is counted by itself\n"
+    expect run_command("rank --per 'main > tick' -", input: drawn) == CommandResult {
+      stdout: printed([
+        "Average over 2 calls",
+        "own µC/call   share  with callees  calls  routine",
+        "      4.000   44.4%         4.000      1  ble_sync",
+        "      3.000   33.3%         9.000      3  tick",
+        "      2.000   22.2%         2.000      1  ble_s~ (unresolved at 5:34)",
+        "      9.000  100.0%                       (total)",
+      ]),
+      stderr: warning,
+    }
+
+    once = run_command("rank --per 'main > ble_scan' -", input: drawn)
+    expect once.stdout.starts_with("Average over 1 call\n") and once.stderr == warning
+  })
+}
+
+test "--per rejects a chart where an unresolved path may be the one asked for" with scenarios {
+  drawn = printed([
+    "slice: 1 ms",
+    "mA |    30   |    2    |    9    |",
+    "   [main                        ]",
+    "   [ble_scan]          [ble~    ]",
+    ble_legend,
+  ])
+  with_tool(() => {
+    write_file("chart.txt", drawn)
+    ran = run_command("rank --per 'main > ble_scan' chart.txt")
+    expect ran.exit_code == 1 and ran.stdout == ""
+    expect ran.stderr.lines()[1]
+      == `wakeups: chart.txt:4:24: this call may be "main > ble_scan", `
+        + "so the number of those is unknown"
+  })
+}
+
+test "--per names the chart that has no such call" with scenarios {
+  with_tool(() => {
+    expect run_command(
+      each("compare --per tick - before", "compare --per tick before -"),
+      input: one_tick,
+    ) == CommandResult { exit_code: 1, stderr: "wakeups: before: no call has the path \"tick\"\n" }
+  })
+}
+
+test "--average and --per can't both be given" with scenarios {
+  with_tool(() => {
+    ran = run_command("{each("rank", "compare after")} before --average --per on_wrist_raise")
+    expect ran.exit_code == 2 and ran.stdout == ""
+    expect ran.stderr.contains("--average and --per can't be used together")
+  })
+}

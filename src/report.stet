@@ -21,7 +21,10 @@ pub fn ranking_table(ranked: Ranking, basis: Basis = :whole, divisor: Divisor = 
   }
 
   count = ranked.rows.size
-  lines.push([own[count], share(ranked.idle, ranked.total), "", "", "(idle)"])
+  if basis is not :per_call {
+    lines.push([own[count], share(ranked.idle, ranked.total), "", "", "(idle)"])
+  }
+
   lines.push([own[count + 1], share(ranked.total, ranked.total), "", "", "(total)"])
   caption(basis, [divisor]) + unicode.format_table(lines, [:right, :right, :right, :right])
 }
@@ -31,6 +34,7 @@ fn caption(basis: Basis, divisors: [Divisor]) -> Text {
   amounts = match basis {
     :whole => return ""
     :per_time => divisors.map(duration => units.format_time(duration))
+    :per_call => divisors.map(count => "{count} {if count == 1 { "call" } else { "calls" }}")
   }
 
   "Average over {amounts.join(" and ")}\n"
@@ -51,7 +55,8 @@ fn share(part: Charge, total: Charge) -> Text {
 expect share(1, 3) == "33.3%" and share(2, 3) == "66.7%" and share(0, 0) == "-"
 expect share(i128.max_value(), i128.max_value()) == "100.0%"
 
-pub fn comparison_table(compared: Comparison, basis: Basis = :whole) -> Text {
+// If excerpts were compared, `callers` are the names above their top rows.
+pub fn comparison_table(compared: Comparison, basis: Basis = :whole, callers: [Text] = []) -> Text {
   figures = format_figures(compared, basis)
   var lines: List<List<Text>> = [
     ["before {basis.unit}", "after {basis.unit}", "change", "call path"],
@@ -61,13 +66,13 @@ pub fn comparison_table(compared: Comparison, basis: Basis = :whole) -> Text {
       if row.first_before is not none { figures[at].before } else { "-" },
       if row.first_after is not none { figures[at].after } else { "-" },
       if row.is_comparable { figures[at].change } else { "?" },
-      compared.path(row),
+      compared.path(row, callers),
     ])
   }
 
   idle = figures[compared.rows.size]
   total = figures[compared.rows.size + 1]
-  lines.push([idle.before, idle.after, idle.change, "(idle)"])
+  if basis is not :per_call { lines.push([idle.before, idle.after, idle.change, "(idle)"]) }
   lines.push([total.before, total.after, total.change, "(total)"])
   caption(basis, [compared.divisors.before, compared.divisors.after])
     + unicode.format_table(lines, [:right, :right, :right])
