@@ -31,6 +31,12 @@ pub fn Basis.change(self, change: Integer, divisors: Divisors) -> Fraction {
 
 // For a cost per call, the chart is an excerpt, whose top row has just the calls that are counted.
 pub fn Basis.divisor(self, chart: Chart) -> Divisor {
+  claim if self is :whole { result == 1 }
+  claim if self is :per_time { result == chart.charges.size * chart.slice_nanoseconds }
+  claim if self is :per_call {
+    result == chart.tree.calls.count(call => call.bar.depth == 0)
+  }
+
   match self {
     :whole => 1
     :per_time => chart.duration()

@@ -11,6 +11,14 @@ pub fn Fraction.new(take numerator: Integer, take denominator: Integer) -> Fract
   Fraction { numerator, denominator }
 }
 
+pub fn Fraction.is_above(self, other: Fraction) -> Bool {
+  @numerator.mul(other.denominator).compare(other.numerator.mul(@denominator)) > 0
+}
+
+pub fn Fraction.percent_of(self, whole: Fraction) -> Fraction {
+  Fraction(@numerator.mul(whole.numerator), @denominator.mul(whole.denominator).mul_int(100))
+}
+
 // Rounds to a whole number of thousandths.
 pub fn Fraction.thousandths(self, rounding: Round) -> Integer {
   claim big.is_rounded_quotient(

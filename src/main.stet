@@ -6,6 +6,7 @@ import ./calls { Place }
 import ./chart { Chart }
 import ./comparison { Divisors }
 import ./excerpts { CallPath }
+import ./limits { Limit }
 import ./ranking
 import ./report
 import ./units { format_time }
@@ -25,23 +26,25 @@ data RankOptions {
 data CompareOptions {
   average: Bool,  // divide each charge by its chart's duration
   per: Text?,     // compare one call's cost, for a whole path such as "main > tick"
+  limit: Limit?,  // exit with 4 if the total rises by more than this, such as 0.5 or 5%
 } where not average or per is none, "--average and --per can't be used together"
 
 Command is cli.Cli
 RankOptions is cli.Cli { per as "--per PATH" }
-CompareOptions is cli.Cli { per as "--per PATH" }
+CompareOptions is cli.Cli { per as "--per PATH", limit as "--limit AMOUNT" }
 
 fn basis_for(average: Bool, per: Str?) -> Basis {
   if per is not none { :per_call } else if average { :per_time } else { :whole }
 }
 
 // Each holds the message for the user.
-type Failure = rejected(Text) | unreadable(Text) | output_lost(Text)
+type Failure = rejected(Text) | unreadable(Text) | output_lost(Text) | over_limit(Text)
 
 table exit_code(failure: Failure) -> u8 {
   :rejected(_)    => 1
   :unreadable(_)  => 2
   :output_lost(_) => 3
+  :over_limit(_)  => 4
 }
 
 fn locate(file: cli.FileOrDash, place: Place?) -> Text {
@@ -88,15 +91,18 @@ fn warn_of_durations(before: Chart, after: Chart) {
   )
 }
 
-fn rank(file: cli.FileOrDash, options: RankOptions) -> Text {
+// `exceeded` is the limit, if the total rose by more than it.
+data Outcome { output: Text, exceeded: Limit? = none }
+
+fn rank(file: cli.FileOrDash, options: RankOptions) -> Outcome {
   whole = load(file)
   path = options.per.map(text => excerpts.read_path(text, whole))
   covered = narrow(file, whole, path)
   basis = basis_for(options.average, options.per)
-  report.ranking_table(ranking.rank(covered), basis, basis.divisor(covered))
+  Outcome { output: report.ranking_table(ranking.rank(covered), basis, basis.divisor(covered)) }
 }
 
-fn compare(before: cli.FileOrDash, after: cli.FileOrDash, options: CompareOptions) -> Text {
+fn compare(before: cli.FileOrDash, after: cli.FileOrDash, options: CompareOptions) -> Outcome {
   if before.path() is none and after.path() is none {
     fail Failure.unreadable("only one chart can come from standard input")
   }
@@ -112,7 +118,11 @@ fn compare(before: cli.FileOrDash, after: cli.FileOrDash, options: CompareOption
   divisors = Divisors { before: basis.divisor(first), after: basis.divisor(second) }
   compared = comparison.compare(first, second, divisors)
   callers: [Text] = if path is some(names) { names[..names.size - 1] } else { [] }
-  report.comparison_table(compared, basis, callers)
+  is_over = options.limit is some(limit) and limit.is_exceeded(first, second, basis)
+  Outcome {
+    output: report.comparison_table(compared, basis, callers),
+    exceeded: if is_over { options.limit } else { none },
+  }
 }
 
 fn run(command: Command) {
@@ -122,20 +132,28 @@ fn run(command: Command) {
   claim if chart.read failed _ { fails :rejected(_) and io.with_stdout never called }
   claim if succeeds { io.with_stdout returned _ }
 
-  output = match command {
+  // A total that's over the limit always fails the run, but only once the whole report is out.
+  claim (fails :over_limit(_)) == (Limit.is_exceeded returned true and io.with_stdout returned _)
+
+  outcome = match command {
     :rank(file, options) => rank(file, options)
     :compare(before, after, options) => compare(before, after, options)
   }
 
-  io.with_stdout(add => add(output)) catch e {
+  io.with_stdout(add => add(outcome.output)) catch e {
     fail Failure.output_lost("the output is incomplete: {e}")
+  }
+
+  if outcome.exceeded is some(limit) {
+    fail Failure.over_limit("the total rose by more than the limit of {limit}")
   }
 }
 
 fn main() -> u8 {
   command = cli.read<Command>("wakeups") catch e { return cli.report(e) }
   run(command) catch failure {
-    (:rejected(message) | :unreadable(message) | :output_lost(message)) = failure
+    (:rejected(message) | :unreadable(message) | :output_lost(message) | :over_limit(message)) =
+      failure
     io.print_error("wakeups: {message}")
     return exit_code(failure)
   }

@@ -271,7 +271,7 @@ fn run_compare(options: Str, first: Str, second: Str) -> CommandResult {
 
 test "compare --average divides each chart by its own duration" with scenarios {
   with_tool(() => {
-    expect run_compare("--average", one_tick, two_ticks) == CommandResult {
+    expect run_compare("--average {each("", "--limit 0")}", one_tick, two_ticks) == CommandResult {
       stdout: printed([
         "Average over 20 ms and 40 ms",
         "before µA  after µA    change  call path",
@@ -349,15 +349,16 @@ test "compare --per gives one call's cost, under whole paths" with scenarios {
     "             [spi     ][spi     ]          [spi     ]",
   ])
   with_tool(() => {
-    expect run_compare("--per 'main > tick'", first, second) == CommandResult {
-      stdout: printed([
-        "Average over 2 calls and 3 calls",
-        "before µC/call  after µC/call  change  call path",
-        "         6.000          8.000  +2.000  main > tick > spi",
-        "         2.000          2.000   0.000  main > tick",
-        "         8.000         10.000  +2.000  (total)",
-      ]),
-    }
+    expect run_compare("--per 'main > tick' {each("", "--limit 25%", "--limit 2")}", first, second)
+      == CommandResult {
+        stdout: printed([
+          "Average over 2 calls and 3 calls",
+          "before µC/call  after µC/call  change  call path",
+          "         6.000          8.000  +2.000  main > tick > spi",
+          "         2.000          2.000   0.000  main > tick",
+          "         8.000         10.000  +2.000  (total)",
+        ]),
+      }
   })
 }
 
@@ -423,5 +424,49 @@ test "--average and --per can't both be given" with scenarios {
     ran = run_command("{each("rank", "compare after")} before --average --per on_wrist_raise")
     expect ran.exit_code == 2 and ran.stdout == ""
     expect ran.stderr.contains("--average and --per can't be used together")
+  })
+}
+
+test "a total that's over the limit exits with 4, after the whole report" with scenarios {
+  with_tool(() => {
+    unlimited = run_compare("", one_tick, two_ticks)
+    expect run_compare("--limit 50%", one_tick, two_ticks) == CommandResult {
+      exit_code: 4,
+      stdout: unlimited.stdout,
+      stderr: unlimited.stderr + "wakeups: the total rose by more than the limit of 50%\n",
+    }
+
+    expect run_compare("--limit 40", one_tick, two_ticks) == unlimited
+  })
+}
+
+test "a rise that's too small to show keeps its sign, and is over a limit of 0" with scenarios {
+  first = printed(["slice: 1 s", "nA |   500   |    0    |", "   [rtc     ]"])
+  second = printed([
+    "slice: 1 s",
+    "nA |   500   |    0    |   499   |    2    |",
+    "   [rtc     ]          [rtc     ]",
+  ])
+  with_tool(() => {
+    expect run_compare("--average --limit 0", first, second) == CommandResult {
+      exit_code: 4,
+      stdout: printed([
+        "Average over 2000 ms and 4000 ms",
+        "before µA  after µA  change  call path",
+        "    0.250     0.250  -0.000  rtc",
+        "    0.000     0.001  +0.001  (idle)",
+        "    0.250     0.250  +0.000  (total)",
+      ]),
+      stderr: "wakeups: the total rose by more than the limit of 0\n",
+    }
+  })
+}
+
+test "a wrong limit exits with 2, and a rejected chart still with 1" with scenarios {
+  with_tool(() => {
+    ran = run_compare("--limit {each("-1", "-5%", "''", "lots")}", one_tick, two_ticks)
+    expect ran.exit_code == 2 and ran.stdout == "" and ran.stderr.contains("such as 20, 0.5 or 5%")
+    expect run_command("rank --limit 5 before").exit_code == 2
+    expect run_compare("--limit 0", straddling, two_ticks).exit_code == 1
   })
 }

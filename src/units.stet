@@ -42,15 +42,19 @@ fn is_digits(text: Str) -> Bool {
   not text.is_empty() and text.bytes.all(byte => byte.is_digit())
 }
 
+// Returns a decimal's digits before its point, and those after it up to the last nonzero.
+pub fn split_decimal(text: Str) -> (Str, Str) {
+  (whole, after_point) = text.trim_prefix("-").cut('.')
+  if not is_digits(whole) or not is_digits(after_point else "0") { fail BadNumber.malformed }
+  if text.starts_with("-") { fail BadNumber.negative }
+  (whole, (after_point else "").trim_end_chars("0"))
+}
+
 // Reads a decimal, and moves its point `places` to the right.
 pub fn read_scaled(text: Str, places: Size) -> Int {
   claim if succeeds { result >= 0 }
 
-  (whole, after_point) = text.trim_prefix("-").cut('.')
-  if not is_digits(whole) or not is_digits(after_point else "0") { fail BadNumber.malformed }
-  if text.starts_with("-") { fail BadNumber.negative }
-
-  fraction = (after_point else "").trim_end_chars("0")
+  (whole, fraction) = split_decimal(text)
   if fraction.size > places { fail BadNumber.too_fine }
   "{whole}{fraction.pad_end(places, '0')}".parse_digits(10) else fail BadNumber.too_large
 }

@@ -42,9 +42,22 @@ expect_text err 'straddling:4:4: "b" straddles two callers'
 expect_exit 2 rank missing
 expect_text err 'no such file or folder'
 
+sed 's/| 5  |/| 6  |/' good > worse
+expect_exit 0 compare --limit 0.5 good worse
+expect_exit 4 compare --limit 0.49 good worse
+expect_text out '+0.5  (total)'
+
 if [ -w /dev/full ]; then
   code=0
   "$PROGRAM" rank good > /dev/full 2> err || code=$?
   [ "$code" = 3 ]
   expect_text err 'the output is incomplete'
+
+  code=0
+  "$PROGRAM" compare --limit 0 good worse > /dev/full 2> err || code=$?
+  [ "$code" = 3 ]
+
+  code=0
+  "$PROGRAM" compare --limit 0 good worse > out 2> /dev/full || code=$?
+  [ "$code" = 4 ]
 fi
