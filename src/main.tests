@@ -1,6 +1,7 @@
 // These tests run the real main on a simulated machine.
 import server/scenarios { CommandResult, run_command, start_command, write_file }
-import ./drawing { Plan, Style, play }
+import ./averaging { cover, pick_path }
+import ./drawing { Few, Plan, Step, Style, play }
 
 const before: Str = embed "../examples/before.txt"
 const after: Str = embed "../examples/after.txt"
@@ -468,5 +469,46 @@ test "a wrong limit exits with 2, and a rejected chart still with 1" with scenar
     expect ran.exit_code == 2 and ran.stdout == "" and ran.stderr.contains("such as 20, 0.5 or 5%")
     expect run_command("rank --limit 5 before").exit_code == 2
     expect run_compare("--limit 0", straddling, two_ticks).exit_code == 1
+  })
+}
+
+fn option_for(path: [Text]) -> Text {
+  if path.is_empty() { "--average" } else { "--per '{path.join(" > ")}'" }
+}
+
+test "rank's averages agree with the run that was drawn" (plan: Plan, pick: u8, depth: Few)
+    with scenarios {
+  run = play(plan)
+  path = pick_path(run, pick, depth)
+  with_tool(() => {
+    ran = run_command("rank {option_for(path)} -", input: run.chart())
+    if cover(run, path) is some(covered) {
+      expect ran.exit_code == 0
+      averaging.check_ranking(ran.stdout, covered)
+    } else {
+      expect ran.exit_code == 1 and ran.stdout == ""
+    }
+  })
+}
+
+test "compare's averages and exit code agree with the two runs that were drawn" (
+  shared: List<Step>,
+  a: Plan,
+  b: Plan,
+  pick: u8,
+  depth: Few,
+  percent: u8,
+) with scenarios {
+  first = play(Plan { ..a, steps: shared + a.steps })
+  second = play(Plan { ..b, steps: shared + b.steps })
+  path = pick_path(first, pick, depth)
+  with_tool(() => {
+    ran = run_compare("{option_for(path)} --limit {percent}%", first.chart(), second.chart())
+    if cover(first, path) is some(was) and cover(second, path) is some(now) {
+      expect ran.exit_code == if averaging.rises_by_more(was, now, percent) { 4 } else { 0 }
+      averaging.check_comparison(ran.stdout, was, now)
+    } else {
+      expect ran.exit_code == 1 and ran.stdout == ""
+    }
   })
 }

@@ -18,27 +18,34 @@ fn attocoulombs(cell: Str) -> Int {
   (whole + (fraction else "").pad_end(12, '0')).to_int() else panic("\"{cell}\" isn't a charge")
 }
 
-fn share(part: Int, total: Int) -> Text {
+pub fn share(part: Int, total: Int) -> Text {
   if total == 0 { return "-" }
   tenths = (i128(part) * 2000 + total) / (2 * total)
   "{tenths / 10}.{tenths % 10}%"
 }
 
+// Gives each routine's own charge, its charge with callees and its calls, from row `top` down.
+pub fn figures_by_routine(samples: [Sample], top: Int = 0) -> Map<Text, (Int, Int, Int)> {
+  frames = Set.of(samples.flat_map(sample => copy sample.stack[top..]))
+  var figures = Map<Text, (Int, Int, Int)>()
+  for title in Set.of(frames.map(frame => frame.title())) {
+    var own = 0, with_callees = 0
+    for sample in samples {
+      if sample.stack.last()?.title() == title { own += sample.charge }
+      if sample.stack[top..].any(frame => frame.title() == title) { with_callees += sample.charge }
+    }
+
+    figures[title] = (own, with_callees, frames.count(frame => frame.title() == title))
+  }
+
+  figures
+}
+
 test "rank agrees with the run that was drawn" (plan: Plan) {
   run = play(plan)
   samples = run.samples
-  var expected = Map<Text, (Int, Int, Int)>(), idle = 0
-  for title in Set.of(samples.flat_map(sample => sample.stack.map(frame => frame.title()))) {
-    var own = 0, with_callees = 0, calls = 0
-    for slice, sample in samples {
-      if sample.stack.last()?.title() == title { own += sample.charge }
-      if sample.stack.any(frame => frame.title() == title) { with_callees += sample.charge }
-      calls += sample.stack.count(frame => frame.title() == title and frame.first_slice == slice)
-    }
-
-    expected[title] = (own, with_callees, calls)
-  }
-
+  expected = figures_by_routine(samples)
+  var idle = 0
   for sample in samples {
     if sample.stack.is_empty() { idle += sample.charge }
   }
@@ -57,7 +64,7 @@ test "rank agrees with the run that was drawn" (plan: Plan) {
   for line in lines { expect line[1] == share(attocoulombs(line[0]), total) }
 }
 
-fn charges_by_path(samples: [Sample]) -> Map<Text, Int> {
+pub fn charges_by_path(samples: [Sample]) -> Map<Text, Int> {
   var charges = Map<Text, Int>()
   charges["(idle)"] = 0
   for sample in samples {
@@ -76,7 +83,7 @@ fn charges_by_path(samples: [Sample]) -> Map<Text, Int> {
 
 // Adds up the charges of the unresolved paths that may be this one. Of the labels that can't be
 // expanded, "b~" fits one name that's drawn, and "z.." fits none.
-fn doubtful_charge(samples: [Sample], path: Str) -> Int {
+pub fn doubtful_charge(samples: [Sample], path: Str) -> Int {
   samples.sum(sample => {
     labels = sample.stack.map(frame => frame.call.label)
     names = labels.map(label => if label == :ambiguous { "beta" } else { label.routine })
