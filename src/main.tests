@@ -2,6 +2,7 @@
 import server/scenarios { CommandResult, run_command, start_command, write_file }
 import ./averaging { cover, pick_path }
 import ./drawing { Few, Plan, Step, Style, play }
+import ./model { cells }
 
 const before: Str = embed "../examples/before.txt"
 const after: Str = embed "../examples/after.txt"
@@ -509,6 +510,27 @@ test "compare's averages and exit code agree with the two runs that were drawn" 
       averaging.check_comparison(ran.stdout, was, now)
     } else {
       expect ran.exit_code == 1 and ran.stdout == ""
+    }
+  })
+}
+
+test "the largest readings and slices are averaged exactly" with scenarios {
+  most = Int.max_value()
+  wide = "[{"f".pad_end(18)}]"
+  first = "slice: {most} ns\nnA|{most}| 0| 0| 0| 0|\n  {wide}[f][f][f][f]"
+  second = "slice: {most} ns\nnA|{most}| 0| 0| 0|\n  {wide}[f][f][f]"
+  with_tool(() => {
+    by_time = run_compare("--average", first, second).stdout
+    expect by_time.starts_with("Average over 46116860184273.879035 ms and 36893488147419.103228 ms")
+    expect cells(by_time)[3]
+      == ["1844674407370955.161", "2305843009213693.952", "+461168601842738.790", "(total)"]
+    expect cells(run_compare("--per f", first, second).stdout)[2] == [
+      "17014118346046923169479381.557", "21267647932558653961849226.946",
+      "+4253529586511730792369845.389", "(total)",
+    ]
+    for option in ["--average", "--per f"] {
+      expect run_compare("{option} --limit 25%", first, second).exit_code == 0
+      expect run_compare("{option} --limit 24.{"9".repeat(80)}%", first, second).exit_code == 4
     }
   })
 }

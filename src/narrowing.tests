@@ -1,9 +1,11 @@
 // Draws two captures of known routines with some names clipped, and checks what compare prints
 // against what really changed.
+import ./averages { Basis }
 import ./chart
 import ./clips { Clip }
-import ./comparison
+import ./comparison { Divisors }
 import ./drawing { Few }
+import ./excerpts
 import ./merging { Mark, clip }
 import ./model { cells, figure, order_of, range_of }
 import ./report
@@ -41,10 +43,11 @@ fn Capture.label(self, frame: Frame) -> Text {
   }
 }
 
-fn Capture.chart(self) -> Text {
+fn Capture.chart(self, copies: Int = 1) -> Text {
   var lines: List<Text> = ["slice: 1 ns", "nA|"], legend = Name.all.map(name => Text(name.text))
   lines.grow_to(5, "  ")
-  for slice in @slices {
+  for at in 0..copies * @slices.size {
+    slice = @slices[at % @slices.size]
     lines[1].add("{slice.nanoamperes}".pad_start(29) + "|")
     for depth in 0..3 {
       frame = slice.stack.get(depth) else {
@@ -125,5 +128,53 @@ test "a range is no wider than the ? rows make it, and sets its row's place" (
     expect low == change - before.doubtful_charge(rows, 0, row[3])
     expect high == change + after.doubtful_charge(rows, 1, row[3])
     expect row[2].contains("..") == (low != high)
+  }
+}
+
+// Returns the cells of every row, as --per prints them for a name in the top row, or as --average
+// does.
+fn averaged(before: Str, after: Str, per: Name?) -> List<List<Text>> {
+  charts = [before, after].map(text => {
+    whole = chart.read(text)
+    if per is some(name) { excerpts.excerpt(whole, [name.text]) } else { whole }
+  })
+
+  basis: Basis = if per is none { :per_time } else { :per_call }
+  divisors = Divisors { before: basis.divisor(charts[0]), after: basis.divisor(charts[1]) }
+  found = comparison.compare(charts[0], charts[1], divisors)
+  copy cells(report.comparison_table(found, basis))[1..]
+}
+
+// What the capture's charges are really divided by, to give thousandths of the report's unit.
+fn Capture.true_divisor(self, per: Name?) -> i128 {
+  if per is none { return @slices.size }
+  1_000_000_000 * @slices.count(slice => slice.stack.first()?.name == per)
+}
+
+fn thousandths(cell: Str) -> i128 {
+  cell.replace(".", "").to_int() else panic("\"{cell}\" isn't an average")
+}
+
+test "a rounded range holds the true change" (before: Capture, after: Capture, per: Name?) {
+  (first, second) = (before.true_divisor(per), after.true_divisor(per))
+  rows = averaged(before.chart(), after.chart(), per) catch excerpts.Uncounted(_) { return }
+  for row in rows {
+    (low, some(high)) = row[2].cut_text("..") else continue
+    change = first * after.true_charge(row[3]) - second * before.true_charge(row[3])
+    expect thousandths(low) * first * second <= change <= thousandths(high) * first * second
+  }
+}
+
+test "repeating a capture changes no resolved average" (capture: Capture, more: Few, per: Name?) {
+  (once, repeated) = (capture.chart(), capture.chart(2 + more))
+  rows = averaged(once, repeated, per) catch excerpts.Uncounted(_) {
+    expect averaged(once, once, per) fails excerpts.Uncounted(_)
+    return
+  }
+
+  for row in rows {
+    (low, high) = range_of(row[2]) else continue
+    expect row[0] == row[1] and low == -high
+    expect row[2] == "0.000" or row[2].contains("..")
   }
 }

@@ -28,6 +28,34 @@ grep -q '^200\.000  *100\.0%  *(total)$' out
 [ "$(grep -c ' ?  main > task_' out)" = 200000 ]
 grep -q '^ *200\.000  *200\.000  *0\.000  (total)$' out
 
+"$PROGRAM" rank --average wide > out 2> err
+grep -q '^ *1\.000  *100\.0%  *(total)$' out
+"$PROGRAM" compare --per main --limit 0 wide wide > out 2> err
+[ "$(grep -c ' ?  main > task_' out)" = 200000 ]
+
+# Draws $1 calls of one slice each. The slices are as long as any can be, and the readings add up to
+# nearly the most that's accepted.
+draw_largest() {
+  awk -v calls="$1" -v reading="$2" 'BEGIN {
+    printf "slice: 9223372036854775807 ns\nnA"
+    for (i = 0; i < calls; i++) printf "|%s", reading
+    printf "|\n  "
+    for (i = 0; i < calls; i++) printf "[tick         ]"
+    printf "\n"
+  }'
+}
+
+draw_largest 200000 46116860184272 > lower
+draw_largest 199999 46116860184273 > higher
+"$PROGRAM" compare --average --limit 0.001 lower higher > out
+grep -q ' +0\.001  (total)$' out
+"$PROGRAM" compare --per tick --limit 9223372.036854775807 lower higher > out
+grep -q '^Average over 200000 calls and 199999 calls$' out
+grep -q ' +9223372\.037  (total)$' out
+code=0
+"$PROGRAM" compare --per tick --limit 9223372.036854775806 lower higher > out 2> err || code=$?
+[ "$code" = 4 ]
+
 # 500 slices of 1 µC, each with its own recursion that's 1,000 calls deep.
 awk 'BEGIN {
   printf "slice: 1 s\nuA"
