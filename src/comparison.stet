@@ -26,6 +26,13 @@ pub spec fn Divisors.difference(self, before: Int, after: Int) -> Int {
 pub fn Divisors.change(self, before: Charge, after: Charge) -> Integer {
   claim result.value() == @difference(before, after)
 
+  // Nearly every change fits in an i128, which is much quicker.
+  if after.checked_mul(@before) is some(later)
+      and before.checked_mul(@after) is some(earlier)
+      and later.checked_sub(earlier) is some(change) {
+    return Integer.from_i128(change)
+  }
+
   times(after, @before).sub(times(before, @after))
 }
 

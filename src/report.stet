@@ -83,14 +83,17 @@ data Figures { before: Text, after: Text, change: Text }
 fn format_figures(compared: Comparison, basis: Basis) -> List<Figures> {
   divisors = compared.divisors
   pairs = compared.rows.map(row => row.own) + [compared.idle, compared.total]
-  changes = compared.rows.map(row => row.change)
-    + [divisors.range(compared.idle), divisors.range(compared.total)]
+  (idle, total) = (divisors.range(compared.idle), divisors.range(compared.total))
+  var changes = List<read Range>()
+  for row in compared.rows { changes.push(row.change) }
+  changes.push(idle)
+  changes.push(total)
   if basis is :whole { return exact_figures(pairs, changes) }
   List.filled_by(pairs.size, at => rounded_figures(pairs[at], changes[at], basis, divisors))
 }
 
 // All three columns get the same number of decimal places.
-fn exact_figures(pairs: [Pair], changes: [Range]) -> List<Figures> {
+fn exact_figures(pairs: [Pair], changes: [read Range]) -> List<Figures> {
   var charges = List<Charge>()
   for at, pair in pairs {
     charges.extend([pair.before, pair.after, charge(changes[at].low), charge(changes[at].high)])
