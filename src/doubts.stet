@@ -21,11 +21,11 @@ pub spec fn may_be(legend: Legend, bar: Routine, other: Routine) -> Bool {
   }
 }
 
-spec fn may_be_path(legend: Legend, path: [Routine], other: [Routine]) -> Bool {
+pub spec fn may_be_path(legend: Legend, path: [Routine], other: [Routine]) -> Bool {
   path.size == other.size and every at in 0..path.size { may_be(legend, path[at], other[at]) }
 }
 
-spec fn is_doubtful(chart: Chart, call: Size, path: [Routine]) -> Bool {
+pub spec fn is_doubtful(chart: Chart, call: Size, path: [Routine]) -> Bool {
   not is_resolved(call_path(chart, call))
     and may_be_path(chart.legend, call_path(chart, call), path)
 }

@@ -12,11 +12,11 @@ pub fn Fraction.new(take numerator: Integer, take denominator: Integer) -> Fract
 }
 
 pub fn Fraction.is_above(self, other: Fraction) -> Bool {
-  @numerator.mul(other.denominator).compare(other.numerator.mul(@denominator)) > 0
-}
+  claim result
+    == (@numerator.value() * other.denominator.value()
+      > other.numerator.value() * @denominator.value())
 
-pub fn Fraction.percent_of(self, whole: Fraction) -> Fraction {
-  Fraction(@numerator.mul(whole.numerator), @denominator.mul(whole.denominator).mul_int(100))
+  @numerator.mul(other.denominator).compare(other.numerator.mul(@denominator)) > 0
 }
 
 // Rounds to a whole number of thousandths.

@@ -42,10 +42,10 @@ pub fn Limit.is_exceeded(self, before: Chart, after: Chart, basis: Basis) -> Boo
 
   divisors = Divisors { before: basis.divisor(before), after: basis.divisor(after) }
   (earlier, later) = (before.charges.sum(), after.charges.sum())
-  change = basis.change(divisors.change(earlier, later), divisors)
-  if @is_percent {
-    change.is_above(@amount.percent_of(basis.average(earlier, divisors.before)))
-  } else {
-    change.is_above(@amount)
-  }
+  change = divisors.change(earlier, later)
+  if not @is_percent { return basis.change(change, divisors).is_above(@amount) }
+
+  // This is the first total, over the same denominator as the change.
+  base = Integer.from_i128(earlier).mul(Integer.from_i128(divisors.after))
+  change.mul(@amount.denominator).mul_int(100).compare(@amount.numerator.mul(base)) > 0
 }

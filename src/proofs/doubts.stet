@@ -149,7 +149,7 @@ proof fn path_is_resolved(chart: Chart, call: Size) {
   if chart.tree.calls[call].caller is some(caller) { path_is_resolved(chart, caller) }
 }
 
-proof fn true_path_is_possible(chart: Chart, truth: [Routine], call: Size) {
+pub proof fn true_path_is_possible(chart: Chart, truth: [Routine], call: Size) {
   require is_possible(chart, truth), call < truth.size
   claim may_be_path(chart.legend, call_path(chart, call), named_path(chart, truth, call))
   claim if is_resolved(call_path(chart, call)) {
