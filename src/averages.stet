@@ -1,7 +1,7 @@
 // Says what a report's figures are: charges, or charges divided by something of their chart's.
 import big { Integer }
 import ./chart { Chart }
-import ./comparison { Divisors }
+import ./comparison { Divisors, Range }
 import ./fractions { Fraction }
 import ./units { Charge, Divisor }
 
@@ -27,6 +27,23 @@ pub fn Basis.change(self, change: Integer, divisors: Divisors) -> Fraction {
 
   both = Integer.from_i128(divisors.before).mul(Integer.from_i128(divisors.after))
   Fraction(change, both.mul_int(@scale))
+}
+
+// Says how to round each end of a change.
+pub fn roundings(change: Range) -> (Round, Round) {
+  if change.low == change.high { (:half_up, :half_up) } else { (:floor, :ceiling) }
+}
+
+// Any change that's within a range is still within it once its ends are rounded.
+pub proof fn rounding_keeps_range(basis: Basis, divisors: Divisors, range: Range, change: Int) {
+  require range.low != range.high, range.low.value() <= change <= range.high.value()
+  claim {
+    (down, up) = roundings(range)
+    low = basis.change(range.low, divisors).thousandths(down).value()
+    high = basis.change(range.high, divisors).thousandths(up).value()
+    denominator = divisors.before * divisors.after * basis.scale
+    low * denominator <= 1000 * change <= high * denominator
+  }
 }
 
 // For a cost per call, the chart is an excerpt, whose top row has just the calls that are counted.

@@ -103,6 +103,8 @@ fn rank(file: cli.FileOrDash, options: RankOptions) -> Outcome {
 }
 
 fn compare(before: cli.FileOrDash, after: cli.FileOrDash, options: CompareOptions) -> Outcome {
+  claim if succeeds and options.limit is not none { Limit.is_exceeded returned _ }
+
   if before.path() is none and after.path() is none {
     fail Failure.unreadable("only one chart can come from standard input")
   }

@@ -114,14 +114,11 @@ fn charge(change: Integer) -> Charge {
   change.to_i128() else panic("with no divisors, a change is one charge less another")
 }
 
-// A range is rounded outward, so that it still holds the true change.
 fn rounded_figures(own: Pair, range: Range, basis: Basis, divisors: Divisors) -> Figures {
-  low = basis.change(range.low, divisors)
-  change = if range.low == range.high {
-    signed(range.low, low.format(:half_up))
-  } else {
-    high = basis.change(range.high, divisors)
-    "{signed(range.low, low.format(:floor))}..{signed(range.high, high.format(:ceiling))}"
+  (for_low, for_high) = averages.roundings(range)
+  var change = signed(range.low, basis.change(range.low, divisors).format(for_low))
+  if range.high != range.low {
+    change.add("..{signed(range.high, basis.change(range.high, divisors).format(for_high))}")
   }
 
   Figures {
