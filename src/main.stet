@@ -19,21 +19,21 @@ type Command =
   | compare(before: cli.FileOrDash, after: cli.FileOrDash, CompareOptions)
 
 data RankOptions {
-  average: Bool,  // divide each charge by the chart's duration
-  per: Text?,     // give one call's cost, for a whole path such as "main > tick"
+  average: Bool,      // divide each charge by the chart's duration
+  per: cli.AnyText?,  // give one call's cost, for a whole path such as "main > tick"
 } where not average or per is none, "--average and --per can't be used together"
 
 data CompareOptions {
-  average: Bool,  // divide each charge by its chart's duration
-  per: Text?,     // compare one call's cost, for a whole path such as "main > tick"
-  limit: Limit?,  // exit with 4 if the total rises by more than this, such as 0.5 or 5%
+  average: Bool,      // divide each charge by its chart's duration
+  per: cli.AnyText?,  // compare one call's cost, for a whole path such as "main > tick"
+  limit: Limit?,      // exit with 4 if the total rises by more than this, such as 0.5 or 5%
 } where not average or per is none, "--average and --per can't be used together"
 
 Command is cli.Cli
 RankOptions is cli.Cli { per as "--per PATH" }
 CompareOptions is cli.Cli { per as "--per PATH", limit as "--limit AMOUNT" }
 
-fn basis_for(average: Bool, per: Str?) -> Basis {
+fn basis_for(average: Bool, per: cli.AnyText?) -> Basis {
   if per is not none { :per_call } else if average { :per_time } else { :whole }
 }
 
@@ -96,7 +96,7 @@ data Outcome { output: Text, exceeded: Limit? = none }
 
 fn rank(file: cli.FileOrDash, options: RankOptions) -> Outcome {
   whole = load(file)
-  path = options.per.map(text => excerpts.read_path(text, whole))
+  path = options.per.map(per => excerpts.read_path(per.text(), whole))
   covered = narrow(file, whole, path)
   basis = basis_for(options.average, options.per)
   Outcome { output: report.ranking_table(ranking.rank(covered), basis, basis.divisor(covered)) }
@@ -111,7 +111,7 @@ fn compare(before: cli.FileOrDash, after: cli.FileOrDash, options: CompareOption
 
   whole_before = load(before)
   whole_after = load(after)
-  path = options.per.map(text => excerpts.read_path(text, whole_before))
+  path = options.per.map(per => excerpts.read_path(per.text(), whole_before))
   first = narrow(before, whole_before, path)
   second = narrow(after, whole_after, path)
   basis = basis_for(options.average, options.per)

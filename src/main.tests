@@ -421,6 +421,15 @@ test "--per names the chart that has no such call" with scenarios {
   })
 }
 
+test "--per takes a name that starts with a dash, or holds the separator" with scenarios {
+  name = each("-[Face draw]", "f(set<set<int> > s)")
+  drawn = "slice: 1 s\nuA| 1 |\n  [k ]\n  [g ]\nlegend:\nk = {name}"
+  with_tool(() => {
+    ran = run_compare("--per '{name}{each("", " > g")}'", drawn, drawn)
+    expect cells(ran.stdout).has(["1.000", "1.000", "0.000", "{name} > g"])
+  })
+}
+
 test "--average and --per can't both be given" with scenarios {
   with_tool(() => {
     ran = run_command("{each("rank", "compare after")} before --average --per on_wrist_raise")
