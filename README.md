@@ -8,8 +8,8 @@ battery. Each time slice is charged to the deepest bar that's active in it, or e
     out/wakeups compare BEFORE AFTER   # compares two charts by call path
 
 A chart named `-` is standard input. The exit code is 1 if a chart is rejected, 2 for a wrong
-command line or a file that can't be read, and 3 if the output couldn't be written. A pipe that's
-closed early, as by `head`, ends it with 141.
+command line or a file that can't be read, 3 if the output couldn't be written, and 4 if the total
+rose by more than `--limit`. A pipe that's closed early, as by `head`, ends it with 141.
 
 ## An example
 
@@ -59,6 +59,40 @@ second. An unresolved bar may be any name that its label fits, whichever chart h
 meanings of its `=` lines if it has any. A path may be another if they're equally long, and each of its
 bars has that step's name or may be it. Changes are ordered by the least size that they can have, and
 then by the greatest.
+
+## Captures of different lengths
+
+`compare` warns if two charts' durations differ. Both commands take either of these options, which
+make such charts comparable:
+
+- **`--average`** divides each charge by its own chart's duration, which gives a current in µA.
+- **`--per PATH`** gives one call's cost in µC/call. PATH is a whole call path, with its full names
+  joined by ` > `. The report covers only the calls with that path and the bars beneath them, and has
+  no idle row. Names and warnings still come from the whole chart. A chart is rejected if it has no
+  such call, or if an unresolved path may be PATH. **A call that's cut off by the edge of a capture
+  counts as a whole one,** so it can make the cost look lower than it is.
+
+A line above the table gives the divisors:
+
+    $ out/wakeups compare --per 'on_wrist_raise > draw_face' examples/before.txt examples/after.txt
+    wakeups: examples/after.txt:5:53: warning: "ble~" could be "ble_sync" or "ble_scan", so each such bar is counted by itself
+    Average over 1 call and 1 call
+    before µC/call  after µC/call    change  call path
+           192.000         81.000  -111.000  on_wrist_raise > draw_face > spi_write
+            74.000         74.000     0.000  on_wrist_raise > draw_face
+           266.000        155.000  -111.000  (total)
+
+Changes, ranges, shares and order come from the exact averages, and `calls` isn't divided. Averages
+are printed to the nearest 0.001, with halves away from zero, so they may not add up. A range's low
+end is rounded down and its high end up. A change keeps its exact sign, so a tiny rise is `+0.000`.
+
+## Failing a build
+
+`compare --limit AMOUNT` prints the whole report, and then exits with 4 if the exact total rose by
+more than AMOUNT. That's a number in the report's unit, such as `20` or `0.5`, or a percentage of the
+first chart's total, such as `5%`. It works alone or with either option above.
+
+    out/wakeups compare --average --limit 5% released.txt candidate.txt
 
 ## The chart
 
@@ -128,6 +162,17 @@ Give it another name in the legend, as in `operator~ = bit_not`.
   have and then the greatest, with the paths that can't be compared last.
 - If the reader rejects a chart, no report is printed.
 
+**Proved of averages and limits:**
+- A chart's duration is its number of slices times their length.
+- What's said above of a comparison's ranges and order also holds of exact averages, whatever each
+  chart is divided by. A change that's within a range is still within it once its ends are rounded.
+- `--per` accepts a chart just when it has a call with the path, and no unresolved path that may be it.
+  It keeps just those calls and the bars beneath them, with their names and their slices' charges, and
+  leaves no charge idle. It counts just the calls that have the path, whichever names the unresolved
+  bars turn out to have.
+- A limit is found to be exceeded just when the exact total rises by more than it. The run fails for
+  that reason just when that was found and the whole report has been written.
+
 **Only tested,** since the proofs stop there:
 - Finding the chart in a bug report, reading a number and its unit, and how wide text is on a screen.
 - Reading the legend's lines, which includes telling a name from a list or from a damaged row of bars,
@@ -135,6 +180,9 @@ Give it another name in the legend, as in `operator~ = bit_not`.
 - Which comments get a warning.
 - That a whole chart that's well drawn is accepted, that any other kind of wrong line is rejected,
   and the place and wording of each rejection and warning.
+- Reading PATH and AMOUNT, the size of each unit, and handing the right charts and divisors to the
+  report and the limit.
+- That repeating a capture end to end changes no resolved path's average, nor the average total.
 - Laying out and printing the figures and paths, the shares, the changes of idle and the total, the
   order of ties and the exit codes.
 
@@ -143,8 +191,9 @@ check the printed reports against what happened in them. They draw wrong bars in
 have to be rejected at that bar, clip known names in generated ways, and paste a chart into generated
 bug reports, with a row outside its block or commented out. They compare captures whose names are
 clipped, and check each printed range against the true change. A damaged chart has to be read or
-rejected just as a slow, separate reader says. Scripts run charts of 200,000 slices, with half of them
-unresolved, and of 500,000 bars.
+rejected just as a slow, separate reader says. Averages, their order and a limit's exit code are checked
+against generated runs too. Scripts run charts of 200,000 slices, with half of them unresolved or with
+the largest readings and slices, and of 500,000 bars.
 
 **Checked at run time:** overflow, indexes and what each function requires of its caller, where they
 aren't proved. The proofs are about runs that finish, so they don't rule out a panic.
