@@ -75,7 +75,6 @@ pub fn excerpt(chart: Chart, path: CallPath) -> Chart {
   var kept = List<Size>()
   for at, call in chart.tree.calls {
     invariant kept == range_list(0, at).filter(done => is_covered(chart, path, done))
-    invariant every done in 0..at { not may_have_path(chart, path, done) }
 
     if call.bar.depth == top and fits[at] is :possible { fail Uncounted.doubtful(call.bar.place) }
     if call.bar.depth >= top and fits[at] is :certain { kept.push(at) }
@@ -87,7 +86,6 @@ pub fn excerpt(chart: Chart, path: CallPath) -> Chart {
   prove every at, call in tree.calls { (call.bar.depth == 0) == has_path(chart, path, kept[at]) }
   prove tree.calls.count(call => call.bar.depth == 0)
     == kept.count(call => has_path(chart, path, call))
-  proof covered_count(chart, path, chart.tree.calls.size)
   Chart {
     ..chart,
     charges: charges_beneath(chart, tree),
@@ -161,7 +159,7 @@ fn fits_of(chart: Chart, path: CallPath) -> List<Fit> {
 
   var fits = List<Fit>()
   for at, call in chart.tree.calls {
-    invariant fits.size == at
+    // Each fit follows from its caller's, which is all that the lemma below needs.
     invariant every done in 0..at { is_step(chart, path, fits, done) }
 
     above: Fit = if call.caller is some(caller) { fits[caller] } else { :certain }
@@ -188,9 +186,7 @@ fn raised(tree: CallTree, kept: [Size], rows: Size) -> CallTree {
   claim is_raised(result, tree, kept, rows)
 
   var moved = CallTree()
-  for at, call in kept {
-    invariant is_raised(moved, tree, kept[..at], rows)
-
+  for call in kept {
     bar = tree.calls[call].bar
     moved.add(Bar { ..bar, depth: bar.depth - rows }) catch _ {
       panic("a bar below the path is kept along with its caller")

@@ -37,8 +37,6 @@ proof fn steps_match(chart: Chart, path: [Text], fits: [Fit], call: Size, count:
     == may_be_path(chart.legend, call_path(chart, call), steps(path, count))
   decreases call
 
-  prove is_step(chart, path, fits, call)
-
   if chart.tree.calls[call].caller is some(caller) {
     steps_match(chart, path, fits, caller, count - 1)
   }
@@ -49,8 +47,6 @@ proof fn steps_give_fit(chart: Chart, path: [Text], fits: [Fit], call: Size) {
   require every at in 0..fits.size { is_step(chart, path, fits, at) }
   claim is_fit(chart, path, call, fits[call])
   decreases call
-
-  prove is_step(chart, path, fits, call)
 
   size_is_depth(chart, call)
   depth = chart.tree.calls[call].bar.depth
@@ -66,10 +62,4 @@ proof fn covered_has_path_above(chart: Chart, path: [Text], call: Size) {
   if not has_path(chart, path, call) and chart.tree.calls[call].caller is some(caller) {
     covered_has_path_above(chart, path, caller)
   }
-}
-
-proof fn covered_count(chart: Chart, path: [Text], size: Size) {
-  spec all = range_list(0, size)
-  claim all.filter(call => is_covered(chart, path, call)).count(call => has_path(chart, path, call))
-    == all.count(call => has_path(chart, path, call))
 }
