@@ -13,10 +13,13 @@ None.
 6. A chart that can't be read without guessing is rejected, with its line, and no report is printed.
 7. Whichever names the unresolved bars turn out to have, of those that they may be, each resolved
    path's true change lies within what's printed. With averages, a range is rounded outward so that
-   this still holds, and a single figure is the true change, rounded to the nearest.
+   this still holds, and a single figure is the true change, rounded to the nearest. With `--rename`,
+   a bar of the first chart that turns out to be OLD counts as NEW.
 8. Repeating a capture end to end changes none of its resolved paths' averages, nor its average total.
 9. The exit code is 4 just when the exact total rises by more than `--limit`, given that both charts
    are accepted and the whole report is printed. Rounding never decides it.
+10. A rename moves no charge from one bar to another, and each side still adds up to its total.
+11. The order in which the renames are given never changes the report.
 
 ## Other rules that a user would notice
 - A current has to be a whole number of nA, and a slice a whole number of ns. A finer one is
@@ -28,6 +31,11 @@ None.
   digits. If the first total is zero, any rise is more than a limit in percent.
 - A name in `--per PATH` may itself hold ` > `, as `f(set<set<int> > s)` does. If several of the first
   chart's paths are written alike, PATH means the deepest, in both charts.
+- `--rename 'a = = b'` exits 2, since it has two ` = ` that share a space. So does an OLD that's given
+  twice with the same NEW. `a = a` is allowed. A tab is a control character even at the end of a name.
+- OLD and NEW are never expanded, so OLD matches neither a label that stands for another name nor an
+  unresolved bar's label. An OLD that only an unresolved bar may be still gets its warning. Those
+  warnings come after the charts' own, sorted by OLD.
 - In a ranking, a tie goes to the larger charge with callees. Any other tie, there or in a
   comparison, goes to the bar that's read first. Paths that can't be matched come after those that can,
   with the largest own charge first.
