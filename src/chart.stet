@@ -7,6 +7,7 @@ import ./clips
 import ./fences
 import ./legend { Legend }
 import ./lists
+import ./renames { Renames }
 import ./routines { Naming, Warning }
 import ./rows { CurrentRow, Line, Rejected }
 import ./units { Charge }
@@ -29,6 +30,11 @@ pub fn Chart.duration(self) -> i128 {
 
 pub fn Chart.warnings(self) -> List<Warning> {
   (@skipped + @naming.warnings).sorted_by(warning => warning.place.line)
+}
+
+pub fn Chart.rename(edit self, renames: Renames) {
+  if renames.new_names.is_empty() { return }
+  @naming.routines = @naming.routines.map(routine => renames.apply_to(routine))
 }
 
 pub fn read(text: Str) -> Chart {

@@ -8,6 +8,7 @@ import ./comparison { Divisors }
 import ./excerpts { CallPath }
 import ./limits { Limit }
 import ./ranking
+import ./renames { Renames }
 import ./report
 import ./units { format_time }
 
@@ -24,24 +25,34 @@ data RankOptions {
 } where not average or per is none, "--average and --per can't be used together"
 
 data CompareOptions {
-  average: Bool,      // divide each charge by its chart's duration
-  per: cli.AnyText?,  // compare one call's cost, for a whole path such as "main > tick"
-  limit: Limit?,      // exit with 4 if the total rises by more than this, such as 0.5 or 5%
+  average: Bool,              // divide each charge by its chart's duration
+  per: cli.AnyText?,          // compare one call's cost, for a whole path such as "main > tick"
+  limit: Limit?,              // exit with 4 if the total rises by more than this, such as 0.5 or 5%
+  rename: List<cli.AnyText>,  // give the first chart's routine OLD the name NEW
 } where not average or per is none, "--average and --per can't be used together"
 
 Command is cli.Cli
 RankOptions is cli.Cli { per as "--per PATH" }
-CompareOptions is cli.Cli { per as "--per PATH", limit as "--limit AMOUNT" }
+
+CompareOptions is cli.Cli {
+  per as "--per PATH", limit as "--limit AMOUNT", rename as "--rename 'OLD = NEW'"
+}
 
 fn basis_for(average: Bool, per: cli.AnyText?) -> Basis {
   if per is not none { :per_call } else if average { :per_time } else { :whole }
 }
 
 // Each holds the message for the user.
-type Failure = rejected(Text) | unreadable(Text) | output_lost(Text) | over_limit(Text)
+type Failure =
+  | rejected(Text)
+  | misused(Text)
+  | unreadable(Text)
+  | output_lost(Text)
+  | over_limit(Text)
 
 table exit_code(failure: Failure) -> u8 {
   :rejected(_)    => 1
+  :misused(_)     => 2
   :unreadable(_)  => 2
   :output_lost(_) => 3
   :over_limit(_)  => 4
@@ -68,6 +79,15 @@ fn load(file: cli.FileOrDash) -> Chart {
   }
 
   loaded
+}
+
+// Renames a chart's bars, and warns of each old name that none of them has.
+fn rename(file: cli.FileOrDash, edit whole: Chart, wanted: Renames) {
+  for name in wanted.unused(whole.naming.routines) {
+    io.print_error("wakeups: {locate(file, none)}: warning: --rename found no bar named \"{name}\"")
+  }
+
+  whole.rename(wanted)
 }
 
 // Keeps what the report covers, which is the whole chart unless there's a path.
@@ -106,11 +126,16 @@ fn compare(before: cli.FileOrDash, after: cli.FileOrDash, options: CompareOption
   claim if succeeds and options.limit is not none { Limit.is_exceeded returned _ }
 
   if before.path() is none and after.path() is none {
-    fail Failure.unreadable("only one chart can come from standard input")
+    fail Failure.misused("only one chart can come from standard input")
   }
 
-  whole_before = load(before)
+  wanted = renames.read(options.rename.map(value => value.text())) catch e {
+    fail Failure.misused("--rename: {e.message()}")
+  }
+
+  var whole_before = load(before)
   whole_after = load(after)
+  rename(before, edit whole_before, wanted)
   path = options.per.map(per => excerpts.read_path(per.text(), whole_before))
   first = narrow(before, whole_before, path)
   second = narrow(after, whole_after, path)
@@ -154,8 +179,11 @@ fn run(command: Command) {
 fn main() -> u8 {
   command = cli.read<Command>("wakeups") catch e { return cli.report(e) }
   run(command) catch failure {
-    (:rejected(message) | :unreadable(message) | :output_lost(message) | :over_limit(message)) =
-      failure
+    (:rejected(message)
+      | :misused(message)
+      | :unreadable(message)
+      | :output_lost(message)
+      | :over_limit(message)) = failure
     io.print_error("wakeups: {message}")
     return exit_code(failure)
   }

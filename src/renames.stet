@@ -1,5 +1,6 @@
 // Reads the values of --rename, and says what each name becomes.
 import unicode
+import ./routines { Routine }
 
 pub data Rename { old_name: Text, new_name: Text }
 
@@ -45,3 +46,18 @@ pub fn Renames.of(given: [Rename]) -> Renames {
 pub fn read(values: [Text]) -> Renames { Renames.of(values.map(value => Rename.read(value))) }
 
 pub fn Renames.apply(self, name: Str) -> Text { @new_names.get(name) else name }
+
+// An unresolved bar has no name to change.
+pub fn Renames.apply_to(self, routine: Routine) -> Routine {
+  if routine is :named(name) { :named(@apply(name)) } else { routine }
+}
+
+// Returns the old names that none of the routines has, sorted.
+pub fn Renames.unused(self, routines: [Routine]) -> List<Text> {
+  var unused = Set.of(@new_names.keys())
+  for routine in routines {
+    if routine is :named(name) { unused.swap_remove(name) }
+  }
+
+  unused.keys().sorted()
+}
