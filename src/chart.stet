@@ -18,7 +18,8 @@ pub data Chart {
   tree: CallTree,
   legend: Legend,
   naming: Naming,
-  skipped: List<Warning>,  // one for each comment that holds a bar
+  skipped: List<Warning>,         // one for each comment that holds a bar
+  renames: Renames = Renames {},  // `naming` has had these, but the legend keeps the old names
 } where naming.routines.size == tree.calls.size and charges.all(charge => charge >= 0)
 
 // In nanoseconds.
@@ -32,9 +33,19 @@ pub fn Chart.warnings(self) -> List<Warning> {
   (@skipped + @naming.warnings).sorted_by(warning => warning.place.line)
 }
 
+// Says whether an unresolved bar with this label may have this name, once it's renamed.
+pub spec fn Chart.allows(self, label: Text, name: Text) -> Bool {
+  any old_name: Text {
+    @legend.allows(label, old_name) and @renames.apply(old_name) == name
+  }
+}
+
 pub fn Chart.rename(edit self, renames: Renames) {
+  require @renames.new_names.is_empty()
+
   if renames.new_names.is_empty() { return }
   @naming.routines = @naming.routines.map(routine => renames.apply_to(routine))
+  @renames = renames
 }
 
 pub fn read(text: Str) -> Chart {

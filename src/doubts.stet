@@ -7,27 +7,25 @@ import ./accounts {
 }
 import ./chart { Chart }
 import ./ledger { own_charge }
-import ./legend { Legend }
 import ./name_index { NameIndex }
 import ./routines { Routine }
 import ./units { Charge }
 
-// Says whether a bar, in a chart with this legend, has the other's name or may be it.
-pub spec fn may_be(legend: Legend, bar: Routine, other: Routine) -> Bool {
+// Says whether one of the chart's bars has the other's name or may be it.
+pub spec fn may_be(chart: Chart, bar: Routine, other: Routine) -> Bool {
   :named(name) = other else return false
   match bar {
     :named(own) => own == name
-    :unresolved(label, _) => legend.allows(label, name)
+    :unresolved(label, _) => chart.allows(label, name)
   }
 }
 
-pub spec fn may_be_path(legend: Legend, path: [Routine], other: [Routine]) -> Bool {
-  path.size == other.size and every at in 0..path.size { may_be(legend, path[at], other[at]) }
+pub spec fn may_be_path(chart: Chart, path: [Routine], other: [Routine]) -> Bool {
+  path.size == other.size and every at in 0..path.size { may_be(chart, path[at], other[at]) }
 }
 
 pub spec fn is_doubtful(chart: Chart, call: Size, path: [Routine]) -> Bool {
-  not is_resolved(call_path(chart, call))
-    and may_be_path(chart.legend, call_path(chart, call), path)
+  not is_resolved(call_path(chart, call)) and may_be_path(chart, call_path(chart, call), path)
 }
 
 spec fn doubtful_calls(chart: Chart, path: [Routine]) -> [Int] {
@@ -42,7 +40,7 @@ pub spec fn doubtful_charge(chart: Chart, path: [Routine]) -> Int {
 // `truth` gives each bar of the chart a name that it has or may be.
 pub spec fn is_possible(chart: Chart, truth: [Routine]) -> Bool {
   truth.size == chart.naming.routines.size
-    and every call, routine in chart.naming.routines { may_be(chart.legend, routine, truth[call]) }
+    and every call, routine in chart.naming.routines { may_be(chart, routine, truth[call]) }
 }
 
 // Whichever names the unresolved bars turn out to have, a path keeps the charge that it's known to
@@ -179,20 +177,18 @@ fn steps_of(chart: Chart, names: [Text]) -> Steps {
     if routine is :unresolved(label, _) { labels.add(label) }
   }
 
-  index = NameIndex(names, labels.keys())
+  index = NameIndex(names + chart.renames.new_names.keys(), labels.keys())
   var known = Set<List<Text>>(), by_label = Map<Text, Size>(), numbers = List<Size>()
   for at, routine in chart.naming.routines {
     invariant numbers.size == at
     invariant every label, step in by_label {
-      step < known.size and every name in names {
-        known.key_at(step).has(name) == chart.legend.allows(label, name)
-      }
+      step < known.size
+        and every name in names { known.key_at(step).has(name) == chart.allows(label, name) }
     }
 
     invariant every call, step in numbers {
       step < known.size and every name in names {
-        known.key_at(step).has(name)
-          == may_be(chart.legend, chart.naming.routines[call], :named(name))
+        known.key_at(step).has(name) == may_be(chart, chart.naming.routines[call], :named(name))
       }
     }
 
@@ -200,7 +196,7 @@ fn steps_of(chart: Chart, names: [Text]) -> Steps {
       :named(name) => numbers.push(number_of(edit known, [name]))
       :unresolved(label, _) => {
         if not by_label.has(label) {
-          by_label[label] = number_of(edit known, chart.legend.choices(label, index))
+          by_label[label] = number_of(edit known, choices_of(chart, label, index))
         }
 
         numbers.push(by_label[label])
@@ -209,6 +205,13 @@ fn steps_of(chart: Chart, names: [Text]) -> Steps {
   }
 
   Steps { numbers, by_name: steps_by_name(known) }
+}
+
+// A label is drawn in the old names, so it's fitted to those, and then they're renamed.
+fn choices_of(chart: Chart, label: Text, known: NameIndex) -> List<Text> {
+  choices = chart.legend.choices(label, known)
+  if chart.renames.new_names.is_empty() { return choices }
+  choices.map(name => chart.renames.apply(name))
 }
 
 fn steps_by_name(known: Set<List<Text>>) -> Map<Text, Set<Size>> {

@@ -135,6 +135,7 @@ spec fn is_covered(chart: Chart, path: [Text], call: Int) -> Bool {
 // Says whether the excerpt has just the kept calls, named as they are in the whole chart.
 spec fn has_just(cut: Chart, whole: Chart, kept: [Int], rows: Int) -> Bool {
   identical(cut.legend, whole.legend)
+    and identical(cut.renames, whole.renames)
     and is_raised(cut.tree, whole.tree, kept, rows)
     and every at, call in kept {
       cut.naming.routines.get(at) == whole.naming.routines.get(call)
@@ -157,6 +158,7 @@ fn fits_of(chart: Chart, path: CallPath) -> List<Fit> {
   claim result.size == chart.tree.calls.size
   claim every call, fit in result { is_fit(chart, path, call, fit) }
 
+  old_names = path.map(name => chart.renames.old_names(name))
   var fits = List<Fit>()
   for at, call in chart.tree.calls {
     // Each fit follows from its caller's, which is all that the lemma below needs.
@@ -166,7 +168,8 @@ fn fits_of(chart: Chart, path: CallPath) -> List<Fit> {
     if above is not :different and path.get(call.bar.depth) is some(wanted) {
       fits.push(match chart.naming.routines[at] {
         :named(name) if name == wanted => above
-        :unresolved(label, _) if chart.legend.may_mean(label, wanted) => :possible
+        :unresolved(label, _) if chart.legend.may_mean_any(label, old_names[call.bar.depth]) =>
+          :possible
         else => :different
       })
     } else {

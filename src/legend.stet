@@ -135,16 +135,19 @@ pub spec fn Legend.allows(self, label: Text, name: Text) -> Bool {
   if @keys.has(label) { @says(label, name) } else { could_be(label, name) }
 }
 
-pub fn Legend.may_mean(self, label: Str, name: Str) -> Bool {
-  claim result == @allows(label, name)
+pub fn Legend.may_mean_any(self, label: Str, names: [Text]) -> Bool {
+  claim result == any name in names { @allows(label, name) }
 
-  if @keys.get(label) is some(given) { return given.has(name) }
+  if @keys.get(label) is some(given) { return names.any(name => given.has(name)) }
   clip = Clip.read(label) else {
-    proof clips.unmarked_is_itself(label, name)
-    return label == name
+    prove every name in names { could_be(label, name) == (name == label) } by {
+      clips.unmarked_is_itself(label, name)
+    }
+
+    return names.has(label)
   }
 
-  clip.fits(name)
+  names.any(name => clip.fits(name))
 }
 
 // Returns the names that an unresolved bar with this label may have, of those that are known.

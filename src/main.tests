@@ -733,3 +733,68 @@ test "only compare takes --rename" with scenarios {
     expect run_command("compare --help").stdout.contains("--rename 'OLD = NEW'")
   })
 }
+
+const doubtful_sync: Str = """
+  slice: 1 ms
+  mA |    10    |    30    |
+     [ble_sync  ][ble~     ]
+  legend:
+    ble_sync
+    ble_scan
+  """
+
+const radio_sync: Str = """
+  slice: 1 ms
+  mA |    40    |    5     |
+     [radio_sync][ble_sync ]
+  """
+
+test "an unresolved bar that may be OLD widens the range of NEW, and not of OLD" with scenarios {
+  with_tool(() => {
+    first = doubtful_sync + each("", "\nble~ = ble_sync\nble~ = ble_scan")
+    expect run_compare("--rename 'ble_sync = radio_sync'", first, radio_sync) == CommandResult {
+      stdout: printed([
+        "before µC  after µC  change  call path",
+        "        -         5      +5  ble_sync",
+        "       10        40  0..+30  radio_sync",
+        "       30         -       ?  ble~ (unresolved at 3:16)",
+        "        0         0       0  (idle)",
+        "       40        45      +5  (total)",
+      ]),
+      stderr: run_compare("", first, radio_sync).stderr,
+    }
+  })
+}
+
+test "a bar stays unresolved, even if its label or all its meanings get one name" with scenarios {
+  options = "--rename 'ble~ = radio_sync' --rename 'ble_sync = radio_sync' "
+    + "--rename 'ble_scan = radio_sync'"
+  with_tool(() => {
+    ran = run_compare(options, doubtful_sync, radio_sync)
+    expect cells(ran.stdout)[1..3]
+      == [["10", "40", "0..+30", "radio_sync"], ["30", "-", "?", "ble~ (unresolved at 3:16)"]]
+    expect ran.stderr.lines()[1..] == [
+      `wakeups: a: warning: --rename found no bar named "ble_scan"`,
+      `wakeups: a: warning: --rename found no bar named "ble~"`,
+    ]
+  })
+}
+
+test "--per can't count NEW if an unresolved bar may be OLD" with scenarios {
+  with_tool(() => {
+    per = "--per radio_sync"
+    ran = run_compare("--rename 'ble_sync = radio_sync' {per}", doubtful_sync, radio_sync)
+    expect ran.exit_code == 1 and ran.stdout == ""
+    expect ran.stderr.lines()[1]
+      == `wakeups: a:3:16: this call may be "radio_sync", so the number of those is unknown`
+  })
+}
+
+test "--per counts a name that an unresolved bar can no longer have" with scenarios {
+  first = doubtful_sync.replace("[ble_sync", "[bt_sync ")
+  options = "--rename 'bt_sync = ble_sync' --rename 'ble_sync = bt_sync' --per ble_sync"
+  with_tool(() => {
+    expect cells(run_compare(options, first, radio_sync).stdout)[1]
+      == ["10.000", "5.000", "-5.000", "ble_sync"]
+  })
+}

@@ -47,6 +47,13 @@ pub fn read(values: [Text]) -> Renames { Renames.of(values.map(value => Rename.r
 
 pub fn Renames.apply(self, name: Str) -> Text { @new_names.get(name) else name }
 
+// Returns the names that become this one, which include itself unless it's renamed.
+pub fn Renames.old_names(self, name: Str) -> List<Text> {
+  var found = @new_names.keys().filter(old_name => @new_names[old_name] == name)
+  if not @new_names.has(name) { found.push(name) }
+  found
+}
+
 // An unresolved bar has no name to change.
 pub fn Renames.apply_to(self, routine: Routine) -> Routine {
   if routine is :named(name) { :named(@apply(name)) } else { routine }

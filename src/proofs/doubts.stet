@@ -8,8 +8,7 @@ spec fn is_listed(by_name: Map<Text, Set<Size>>, name: Text, step: Size) -> Bool
 spec fn Steps.are_those_of(self, chart: Chart, names: [Text]) -> Bool {
   @numbers.size == chart.naming.routines.size and every call, step in @numbers {
     every name in names {
-      is_listed(@by_name, name, step)
-        == may_be(chart.legend, chart.naming.routines[call], :named(name))
+      is_listed(@by_name, name, step) == may_be(chart, chart.naming.routines[call], :named(name))
     }
   }
 }
@@ -93,7 +92,7 @@ proof fn matched_is_possible(
   }
 
   claim matches[number].has(patterns.numbers[call])
-    == may_be_path(chart.legend, call_path(chart, call), account_path(filed.list, number))
+    == may_be_path(chart, call_path(chart, call), account_path(filed.list, number))
   decreases call
 
   (bar, account) = (chart.naming.routines[call], filed.list[number])
@@ -151,7 +150,7 @@ proof fn path_is_resolved(chart: Chart, call: Size) {
 
 pub proof fn true_path_is_possible(chart: Chart, truth: [Routine], call: Size) {
   require is_possible(chart, truth), call < truth.size
-  claim may_be_path(chart.legend, call_path(chart, call), named_path(chart, truth, call))
+  claim may_be_path(chart, call_path(chart, call), named_path(chart, truth, call))
   claim if is_resolved(call_path(chart, call)) {
     call_path(chart, call) == named_path(chart, truth, call)
   }

@@ -17,8 +17,7 @@ spec fn is_step(chart: Chart, path: [Text], fits: [Fit], at: Int) -> Bool {
   wanted = path.get(call.bar.depth) else return fit == above
   routine = chart.naming.routines[at]
   (fit is :certain) == (above is :certain and routine == :named(wanted))
-    and (fit is :different)
-      == (above is :different or not may_be(chart.legend, routine, :named(wanted)))
+    and (fit is :different) == (above is :different or not may_be(chart, routine, :named(wanted)))
 }
 
 spec fn is_fit(chart: Chart, path: [Text], call: Size, fit: Fit) -> Bool {
@@ -34,7 +33,7 @@ proof fn steps_match(chart: Chart, path: [Text], fits: [Fit], call: Size, count:
   require count == chart.tree.calls[call].bar.depth + 1, count <= path.size
   claim (fits[call] is :certain) == (call_path(chart, call) == steps(path, count))
   claim (fits[call] is not :different)
-    == may_be_path(chart.legend, call_path(chart, call), steps(path, count))
+    == may_be_path(chart, call_path(chart, call), steps(path, count))
   decreases call
 
   if chart.tree.calls[call].caller is some(caller) {
