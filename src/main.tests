@@ -1,8 +1,9 @@
 // These tests run the real main on a simulated machine.
+import random
 import server/scenarios { CommandResult, run_command, start_command, write_file }
 import ./averaging { cover, pick_path }
-import ./drawing { Few, Plan, Step, Style, play }
-import ./model { cells }
+import ./drawing { Few, Label, Plan, Step, Style, play }
+import ./model { cells, figure }
 
 const before: Str = embed "../examples/before.txt"
 const after: Str = embed "../examples/after.txt"
@@ -796,5 +797,30 @@ test "--per counts a name that an unresolved bar can no longer have" with scenar
   with_tool(() => {
     expect cells(run_compare(options, first, radio_sync).stdout)[1]
       == ["10.000", "5.000", "-5.000", "ble_sync"]
+  })
+}
+
+test "renames keep each side's total, and their order changes nothing" (
+  a: Plan,
+  b: Plan,
+  pairs: List<(Label, Label)>,
+  seed: u64,
+) with scenarios {
+  (first, second) = (play(a), play(b))
+  new_names = Map
+    .of(pairs, pair => (Text(pair.0.routine), Text(pair.1.routine)))
+    .filter((old_name, new_name) => old_name != "" and new_name != "")
+  options = new_names.map((old_name, new_name) => "--rename '{old_name} = {new_name}'")
+  var shuffled = copy options, rng = random.new(seed)
+  rng.shuffle(edit shuffled)
+  with_tool(() => {
+    ran = run_compare(options.join(" "), first.chart(), second.chart())
+    expect run_compare(shuffled.join(" "), first.chart(), second.chart()) == ran
+    for side, drawn in [first, second] {
+      var charges = cells(ran.stdout).map(row => figure(row[side]) else 0)
+      total = drawn.samples.sum(sample => sample.charge)
+      printed_total = charges.pop()
+      expect printed_total == total and charges.sum() == total
+    }
   })
 }

@@ -8,6 +8,7 @@ import ./drawing { Few }
 import ./excerpts
 import ./merging { Mark, clip }
 import ./model { cells, figure, order_of, range_of }
+import ./renames { Rename, Renames }
 import ./report
 
 table Name | text: Str {
@@ -73,8 +74,10 @@ fn Capture.true_charge(self, path: Str) -> Int {
 }
 
 // Returns the cells of each path's row.
-fn compared(before: Capture, after: Capture) -> List<List<Text>> {
-  found = comparison.compare(chart.read(before.chart()), chart.read(after.chart()))
+fn compared(before: Capture, after: Capture, given: [Rename] = []) -> List<List<Text>> {
+  var first = chart.read(before.chart())
+  first.rename(Renames.of(given))
+  found = comparison.compare(first, chart.read(after.chart()))
   rows = cells(report.comparison_table(found))
   copy rows[..rows.size - 2]
 }
@@ -176,5 +179,70 @@ test "repeating a capture changes no resolved average" (capture: Capture, more: 
     (low, high) = range_of(row[2]) else continue
     expect row[0] == row[1] and low == -high
     expect row[2] == "0.000" or row[2].contains("..")
+  }
+}
+
+// What each name becomes, in the table's order, or none if it isn't renamed.
+data NewNames { names: [Name?; 5] }
+
+fn NewNames.given(self) -> List<Rename> {
+  Name.all.filter_map(name => {
+    @names[Int(name)].map(to => Rename { old_name: name.text, new_name: to.text })
+  })
+}
+
+fn NewNames.get(self, name: Name) -> Name { @names[Int(name)] else name }
+
+// The same calls under their new names, all drawn whole.
+fn Capture.redrawn(self, new_names: NewNames) -> Capture {
+  var redrawn = copy self
+  for edit slice in redrawn.slices {
+    for edit frame in slice.stack {
+      frame = Frame { name: new_names.get(frame.name), drawn: :whole }
+    }
+  }
+
+  redrawn
+}
+
+test "a renamed path's true change lies within what's printed" (
+  before: Capture,
+  other: Capture,
+  new_names: NewNames,
+) {
+  truth = before.redrawn(new_names)
+  for after in [truth, other] {
+    for row in compared(before, after, new_names.given()) {
+      (low, high) = range_of(row[2]) else continue
+      expect low <= after.true_charge(row[3]) - truth.true_charge(row[3]) <= high
+    }
+  }
+}
+
+test "renaming whole names is the same as redrawing the chart" (
+  before: Capture,
+  after: Capture,
+  new_names: NewNames,
+) {
+  whole = before.redrawn(NewNames { names: [none; 5] })
+  expect compared(whole, after, new_names.given()) == compared(before.redrawn(new_names), after)
+}
+
+test "a rename widens a range by just the bars that may get its name" (
+  clipped: Capture,
+  new_names: NewNames,
+) {
+  var flat = copy clipped
+  for edit slice in flat.slices { slice.stack.truncate(1) }
+
+  plain = compared(flat, flat)
+  for row in compared(flat, flat.redrawn(new_names), new_names.given()) {
+    (low, high) = range_of(row[2]) else continue
+    old_names = Name.all.filter(name => new_names.get(name).text == row[3])
+    doubted = plain.filter(bar => {
+      bar[2] == "?" and old_names.any(name => flat.may_be(bar[3], name.text))
+    })
+
+    expect high - low == doubted.sum(bar => figure(bar[0]) else 0)
   }
 }

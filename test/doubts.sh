@@ -61,3 +61,17 @@ expect_range '-0.001..+0.001'
 # One name is a meaning of 100,000 different labels.
 draw 'task_#_run,spi' 'task_#_run,k#' 'k# = spi,k# = other_#'
 expect_range '-0.001..+0.001'
+
+# 10,000 routines each take the next one's name, and each label fits one of the old names.
+draw 'task_#_run' '~k_#~' ''
+awk 'BEGIN {
+  for (i = 0; i < 10000; i++) printf "--rename=task_%05d_run = task_%05d_run\n", i, i + 1
+}' > renames
+
+IFS='
+'
+timeout 60 "$PROGRAM" compare $(cat renames) chart chart > out 2> err
+[ "$(grep -cF ' -0.001..+0.001  task_' out)" = 99998 ]
+grep -qF ' +0.001..+0.002  task_00000_run' out
+grep -qF ' -0.003..0.000  task_10000_run' out
+grep -q '^ *200\.000  *200\.000  *0\.000  (total)$' out
