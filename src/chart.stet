@@ -8,7 +8,7 @@ import ./fences
 import ./legend { Legend }
 import ./lists
 import ./renames { Renames }
-import ./routines { Naming, Warning }
+import ./routines { Naming, Routine, Warning }
 import ./rows { CurrentRow, Line, Rejected }
 import ./units { Charge }
 
@@ -19,7 +19,7 @@ pub data Chart {
   legend: Legend,
   naming: Naming,
   skipped: List<Warning>,         // one for each comment that holds a bar
-  renames: Renames = Renames {},  // `naming` has had these, but the legend keeps the old names
+  renames: Renames = Renames {},  // already applied to `naming`, but never to the legend
 } where naming.routines.size == tree.calls.size and charges.all(charge => charge >= 0)
 
 // In nanoseconds.
@@ -40,12 +40,25 @@ pub spec fn Chart.allows(self, label: Text, name: Text) -> Bool {
   }
 }
 
-pub fn Chart.rename(edit self, renames: Renames) {
+pub fn Chart.renamed(take self, renames: Renames) -> Chart {
   require @renames.new_names.is_empty()
 
-  if renames.new_names.is_empty() { return }
+  claim result.renames == renames and every at, routine in old @naming.routines {
+    if routine is :named(name) {
+      result.naming.routines[at] == :named(renames.apply(name))
+    } else {
+      result.naming.routines[at] == routine
+    }
+  }
+
+  // Nothing changes but names, and with no renames nothing does.
+  claim identical(result, Chart { ..old self, naming: result.naming, renames: result.renames })
+  claim if renames.new_names.is_empty() { identical(result, old self) }
+
+  if renames.new_names.is_empty() { return self }
   @naming.routines = @naming.routines.map(routine => renames.apply_to(routine))
   @renames = renames
+  self
 }
 
 pub fn read(text: Str) -> Chart {

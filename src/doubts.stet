@@ -8,6 +8,7 @@ import ./accounts {
 import ./chart { Chart }
 import ./ledger { own_charge }
 import ./name_index { NameIndex }
+import ./renames { Renames }
 import ./routines { Routine }
 import ./units { Charge }
 
@@ -41,6 +42,12 @@ pub spec fn doubtful_charge(chart: Chart, path: [Routine]) -> Int {
 pub spec fn is_possible(chart: Chart, truth: [Routine]) -> Bool {
   truth.size == chart.naming.routines.size
     and every call, routine in chart.naming.routines { may_be(chart, routine, truth[call]) }
+}
+
+// Renaming a chart never rules out what its bars really are, so its ranges still hold the truth.
+pub proof fn renamed_truth_is_possible(chart: Chart, renames: Renames, truth: [Routine]) {
+  require chart.renames.new_names.is_empty(), is_possible(chart, truth)
+  claim is_possible(chart.renamed(renames), truth.map(routine => renames.apply_to(routine)))
 }
 
 // Whichever names the unresolved bars turn out to have, a path keeps the charge that it's known to
@@ -209,6 +216,10 @@ fn steps_of(chart: Chart, names: [Text]) -> Steps {
 
 // A label is drawn in the old names, so it's fitted to those, and then they're renamed.
 fn choices_of(chart: Chart, label: Text, known: NameIndex) -> List<Text> {
+  proved require every old_name, _ in chart.renames.new_names { known.names.has(old_name) }
+
+  claim every name in known.names { result.has(name) == chart.allows(label, name) }
+
   choices = chart.legend.choices(label, known)
   if chart.renames.new_names.is_empty() { return choices }
   choices.map(name => chart.renames.apply(name))

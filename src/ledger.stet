@@ -4,6 +4,7 @@ part proofs/ledger
 import ./accounts { calls_in }
 import ./calls { Call }
 import ./chart { Chart }
+import ./renames { Renames }
 import ./units { Charge }
 
 // Says whether `payer` is the deepest call that's active in the slice, or is none and no call is.
@@ -51,6 +52,13 @@ pub proof fn own_charges_add(chart: Chart, a: [Int], b: [Int], both: [Int]) {
   }
 
   claim own_charge(chart, both) == own_charge(chart, a) + own_charge(chart, b)
+}
+
+// A rename moves no charge from one bar to another, nor to or from idle.
+pub proof fn renaming_moves_no_charge(chart: Chart, renames: Renames, group: [Int]) {
+  require chart.renames.new_names.is_empty()
+  claim own_charge(chart.renamed(renames), group) == own_charge(chart, group)
+  claim idle_charge(chart.renamed(renames)) == idle_charge(chart)
 }
 
 // Returns the call that pays for each slice, or none for a slice that's idle.

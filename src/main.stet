@@ -82,12 +82,12 @@ fn load(file: cli.FileOrDash) -> Chart {
 }
 
 // Renames a chart's bars, and warns of each old name that none of them has.
-fn rename(file: cli.FileOrDash, edit whole: Chart, wanted: Renames) {
+fn rename(file: cli.FileOrDash, take whole: Chart, wanted: Renames) -> Chart {
   for name in wanted.unused(whole.naming.routines) {
     io.print_error("wakeups: {locate(file, none)}: warning: --rename found no bar named \"{name}\"")
   }
 
-  whole.rename(wanted)
+  whole.renamed(wanted)
 }
 
 // Keeps what the report covers, which is the whole chart unless there's a path.
@@ -133,9 +133,9 @@ fn compare(before: cli.FileOrDash, after: cli.FileOrDash, options: CompareOption
     fail Failure.misused("--rename: {e.message()}")
   }
 
-  var whole_before = load(before)
+  as_drawn = load(before)
   whole_after = load(after)
-  rename(before, edit whole_before, wanted)
+  whole_before = rename(before, as_drawn, wanted)
   path = options.per.map(per => excerpts.read_path(per.text(), whole_before))
   first = narrow(before, whole_before, path)
   second = narrow(after, whole_after, path)

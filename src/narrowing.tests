@@ -75,8 +75,7 @@ fn Capture.true_charge(self, path: Str) -> Int {
 
 // Returns the cells of each path's row.
 fn compared(before: Capture, after: Capture, given: [Rename] = []) -> List<List<Text>> {
-  var first = chart.read(before.chart())
-  first.rename(Renames.of(given))
+  first = chart.read(before.chart()).renamed(Renames.of(given))
   found = comparison.compare(first, chart.read(after.chart()))
   rows = cells(report.comparison_table(found))
   copy rows[..rows.size - 2]
