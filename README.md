@@ -86,6 +86,24 @@ Changes, ranges, shares and order come from the exact averages, and `calls` isn'
 are printed to the nearest 0.001, with halves away from zero, so they may not add up. A range's low
 end is rounded down and its high end up. A change keeps its exact sign, so a tiny rise is `+0.000`.
 
+## A routine that was renamed
+
+`compare --rename 'OLD = NEW'` gives the name NEW to each bar of the first chart whose full name is
+OLD, at any depth, once both charts' names have been expanded. The second chart is never renamed.
+
+    out/wakeups compare --rename 'on_wrist_raise = on_wake' released.txt candidate.txt
+
+- OLD and NEW are full names, such as `operator==` or `-[Face draw]`, with exactly one ` = ` between
+  them. Spaces at either end of a name are ignored. It can't be empty or hold a control character.
+- Give the option once for each OLD. The renames all apply at once, so `a = b` with `b = a` swaps two
+  names, and `a = b` with `b = c` doesn't turn `a` into `c`.
+- If the first chart already has a routine named NEW, the two count as one. If none of its bars has the
+  name OLD, you get a warning.
+- It works with `--average`, `--limit` and `--per`. The report and PATH use the new names, and a
+  chart's own warnings keep the old ones.
+- An unresolved bar stays unresolved. If it may be OLD, then it may be NEW instead, so it widens NEW's
+  range, and can keep `--per` from counting NEW's calls.
+
 ## Failing a build
 
 `compare --limit AMOUNT` prints the whole report, and then exits with 4 if the exact total rose by
@@ -173,6 +191,15 @@ Give it another name in the legend, as in `operator~ = bit_not`.
 - A limit is found to be exceeded just when the exact total rises by more than it. The run fails for
   that reason just when that was found and the whole report has been written.
 
+**Proved of renames:**
+- Once they're read, renames are accepted just when no OLD is given twice. Each bar named OLD gets its
+  own NEW, whatever else is renamed and in whichever order, and every other bar stays as it was.
+- Renaming a chart moves no charge from one bar to another, or to or from idle. With no renames, it
+  changes nothing. What's said above of a comparison and of `--per` holds of a renamed chart too.
+- Whichever name an unresolved bar may have, it may still have what that name becomes. So a range holds
+  the true change in the new names.
+- An OLD is picked out for a warning just when no bar has that name.
+
 **Only tested,** since the proofs stop there:
 - Finding the chart in a bug report, reading a number and its unit, and how wide text is on a screen.
 - Reading the legend's lines, which includes telling a name from a list or from a damaged row of bars,
@@ -182,6 +209,8 @@ Give it another name in the legend, as in `operator~ = bit_not`.
   and the place and wording of each rejection and warning.
 - Reading PATH and AMOUNT, the size of each unit, and handing the right charts and divisors to the
   report and the limit.
+- Reading `OLD = NEW`, renaming the first chart alone, and that the order of the renames changes
+  nothing else that's printed.
 - That repeating a capture end to end changes no resolved path's average, nor the average total.
 - Laying out and printing the figures and paths, the shares, the changes of idle and the total, the
   order of ties and the exit codes.
@@ -192,8 +221,9 @@ have to be rejected at that bar, clip known names in generated ways, and paste a
 bug reports, with a row outside its block or commented out. They compare captures whose names are
 clipped, and check each printed range against the true change. A damaged chart has to be read or
 rejected just as a slow, separate reader says. Averages, their order and a limit's exit code are checked
-against generated runs too. Scripts run charts of 200,000 slices, with half of them unresolved or with
-the largest readings and slices, and of 500,000 bars.
+against generated runs too, and renames against charts that are redrawn in the new names. Scripts run
+charts of 200,000 slices, with half of them unresolved, with 10,000 renames or with the largest readings
+and slices, and of 500,000 bars.
 
 **Checked at run time:** overflow, indexes and what each function requires of its caller, where they
 aren't proved. The proofs are about runs that finish, so they don't rule out a panic.
