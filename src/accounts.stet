@@ -128,6 +128,7 @@ pub fn by_path(before: Chart, after: Chart) -> ByPath {
   prove every i, left in in_before {
     every j, right in in_before { (left == right) == shares_path(before, i, j) }
   } by {
+    // This follows the two calls' callers up to the top.
     same_account_shares_path(accounts, before, in_before, i, j)
   }
 

@@ -26,6 +26,7 @@ proof fn billed_is_own(
   require are_bills(chart, numbers, paying, bills)
   claim billed(chart.charges, bills, account) == own_charge(chart, calls_in(numbers, account))
 
+  // A slice has only one payer.
   prove every slice, payer in paying {
     every call in 0..numbers.size { is_payer(chart.tree.calls, slice, call) == (payer == call) }
   }
