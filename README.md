@@ -147,20 +147,26 @@ Give it another name in the legend, as in `operator~ = bit_not`.
 
 ## What's proved, and what's tested
 
-**Proved of the drawing,** for every chart that's accepted:
+The proofs trust each chart's legend. If it leaves out a routine, a clipped bar can get the wrong name
+with no warning, and then a range or a count of calls can be wrong too.
+
+**Proved of the drawing:**
 - Each cell of the current row is one slice, and its charge is its reading times the slice length.
-- Every bar on a line that starts with `[` reaches the call tree, with its label and at its row's
-  depth, and no other bar does. It's active in each slice that it's drawn beneath, and in no other.
+- Each bar on a line of the chart that starts with `[` becomes one call, with its label and its row's
+  depth, and nothing else does. It's active in each slice that it's drawn beneath, and in no other.
 - A row is read into bars just when it's printable and has nothing but named bars whose brackets line
   up. A bar below the top row is then accepted just when a bar in the row above encloses it, and that
   bar is its caller. So one that straddles two callers is rejected.
-- No line outside the block that was found is just `legend:`, or only named bars that line up.
+- A chart is rejected if a line outside its code block is just `legend:`, or holds only named bars that
+  line up.
 
 **Proved of names,** for every legend and every set of bars:
 - A label fits a name just when it's that name with a run of marks in place of each piece cut out.
 - A clipped label with no `=` line is expanded just when it fits one name in the legend and has no
-  rival. A label that looks like a destructor stands for itself just when it fits no other name in the
-  legend and has no rival. A bar whose label has an `=` line is never a rival.
+  rival. A bar whose label has an `=` line is never a rival.
+- The exception is a label that looks like a destructor, as even `~_init` does. It's taken as a full
+  name just when it fits no other name in the legend and has no rival. Its bars are then added
+  together, even if they were really clipped from different names.
 - Two calls are added together in a ranking just when they resolve to the same name, and calls in two
   charts are matched just when their whole paths do. So an unresolved bar is merged with nothing.
 
@@ -171,7 +177,7 @@ Give it another name in the legend, as in `operator~ = bit_not`.
 - In a ranking, and on each side of a comparison, the own charges and idle add up exactly to the total.
 - A routine's charge with callees counts once each slice where it's active, and its count of calls is
   the number of its bars.
-- A comparison's row has the path of its calls, and can be compared just when every name on it is
+- Each row of a comparison has its calls' path, and is compared just when every name on that path is
   resolved.
 - A resolved path's range is its change, widened by just the own charges of the unresolved paths that
   may be it. Whichever names the unresolved bars turn out to have, of those that they may be, its true
@@ -183,22 +189,24 @@ Give it another name in the legend, as in `operator~ = bit_not`.
 **Proved of averages and limits:**
 - A chart's duration is its number of slices times their length.
 - What's said above of a comparison's ranges and order also holds of exact averages, whatever each
-  chart is divided by. A change that's within a range is still within it once its ends are rounded.
+  chart is divided by.
+- The rule for rounding a range keeps the true change within it. That the printed table follows that
+  rule is only tested.
 - `--per` accepts a chart just when it has a call with the path, and no unresolved path that may be it.
   It keeps just those calls and the bars beneath them, with their names and their slices' charges, and
   leaves no charge idle. It counts just the calls that have the path, whichever names the unresolved
   bars turn out to have.
-- A limit is found to be exceeded just when the exact total rises by more than it. The run fails for
-  that reason just when that was found and the whole report has been written.
+- The `--limit` check fails just when the exact total rises by more than the limit. That fails the run,
+  but only once the whole report has been written.
 
 **Proved of renames:**
 - Once they're read, renames are accepted just when no OLD is given twice. Each bar named OLD gets its
   own NEW, whatever else is renamed and in whichever order, and every other bar stays as it was.
 - Renaming a chart moves no charge from one bar to another, or to or from idle. With no renames, it
   changes nothing. What's said above of a comparison and of `--per` holds of a renamed chart too.
-- Whichever name an unresolved bar may have, it may still have what that name becomes. So a range holds
-  the true change in the new names.
-- An OLD is picked out for a warning just when no bar has that name.
+- An unresolved bar that may be OLD may be NEW after the rename. So a range still holds the true change,
+  in the new names.
+- The names to warn about are just the OLDs that no bar has.
 
 **Only tested,** since the proofs stop there:
 - Finding the chart in a bug report, reading a number and its unit, and how wide text is on a screen.
