@@ -45,3 +45,66 @@ earlier tickets accepted most of them. They're here because they can still misle
    goes from 7 to 12 µC, `--limit 5% --limit 20` exits 0, and the other order exits 4.
 8. **Ordinary text can get a good chart rejected,** though with a message. A Markdown table headed
    `A | B` elsewhere in the bug report counts as a second current row.
+
+## 2027-01-07, a second review, at 05192b4
+
+**Two bugs found.** The first gives a wrong answer with no warning.
+
+### Bug 1: an ambiguous name is merged, if a name in the legend has ` = ` inside its brackets
+Rust writes names that way. Run `rank` on this chart, whose legend is complete:
+
+    slice: 1 ms
+    mA |   1   |   9   |
+       [poll<~ ][poll<~]
+    legend:
+      poll<Timer>
+      poll<dyn Future<Output = u8>>
+
+- **The right answer** is a warning, and two unresolved rows of 9 and 1 µC. `poll<~` fits both names,
+  and SPEC.md says that an ambiguous clipped name is never merged. That's what it prints if the last
+  line has `Output=u8`, or starts with `p = `. Rejecting the line would also do, by rule 6 of NOTES.md.
+- **The program** exits 0 with no warning, and gives `poll<Timer>` 2 calls and all 10 µC. Compared with
+  the same capture drawn with full names, it shows +9 for `poll<Timer>` and a saving of -9 that never
+  happened, and `--per 'poll<Timer>' --limit 0` exits 4. A bar `[…>>]` is ranked as a routine `u8>>`.
+
+### Bug 2: `--per` says that there's no call when there may be one, if a name in PATH holds ` > `
+This one is minor, since the exit code is right. Run `rank --per 'f(set<set<int> > s)'` on:
+
+    slice: 1 ms
+    mA |   1   |
+       [f(set~ ]
+    legend:
+    f(set<set<int> > s)
+    f(set<int> s)
+
+- **The right answer** is `3:4: this call may be …`, as it is for `--per 'f(set<int> s)'`. NOTES.md
+  allows this very name in PATH, and its rule 6 and the ticket for `--per` both ask for the line.
+- **The program** warns that the bar could be that name, and then says
+  `no call has the path "f(set<set<int> > s)"`, with no line.
+
+### What else was tried
+- About 30 legend lines, most with C++ or Rust names, and `=` lines that are chained, reversed or at
+  odds with the list. Also other clip marks, invisible and combining characters, and zero padding.
+- Renames that meet `--per` or an operator's name, other kinds of Markdown block, odd file names, and
+  a standard error that's closed or full.
+- Random call trees of 200,000 slices, up to 16 deep, each drawn wide and narrow and then compared.
+  The slowest took 6.4 s and 1.1 GB, for a report of 1.1 million rows.
+
+### More gaps for the owner to decide
+Each of these exits 0, and 9 to 14 give no warning.
+
+9. **A label such as `#1` can't be given a name,** since `#1 = ble_sync` in the legend is a comment. If
+   two charts of one capture number their routines differently, `compare` shows `#1` at +8 and `#2` at
+   -8, though nothing changed.
+10. **A name that's clipped with no mark, or another mark, is merged.** With `ble_sync` and `ble_scan`
+    in the legend, two bars `[ble_s]` count as one routine. So do two of `ble_s>`, `ble_s.` or `ble_s⋯`.
+11. **A character that can't be seen hides a name.** With a zero-width space before the legend's
+    `ble_scan`, `[ble_s~]` is added to `ble_sync`. An `é` that's encoded in two ways does the same.
+12. **A chart that's cut off after a `|` can pass `--average --limit 0`.** It's read as a short capture
+    that's all idle.
+13. **The wrong chart of a bug report can be read.** If a template's chart is hidden in `<!-- -->` and
+    the real one is quoted with `> `, the hidden one is ranked.
+14. **A bar named `(idle)` or `(total)` looks just like the comparison's own row** of that name.
+15. **Very many similar names take more than a few seconds.** Comparing 200,000 slices with 100,000
+    names made from 50 words, such as `ble_hal_read_frame_fast_run`, took 9 s when half of the bars were
+    unresolved and clipped at the end, and 19 s when at both ends. A tenth of the latter took 0.4 s.
