@@ -824,3 +824,53 @@ test "renames keep each side's total, and their order changes nothing" (
     }
   })
 }
+
+test "a label is ambiguous if it also fits a name with an = inside its brackets" with scenarios {
+  drawn = printed([
+    "slice: 1 ms",
+    "mA |      1      |      9      |",
+    "   [poll<~      ][poll<~      ]",
+    "legend:",
+    "  poll<Timer>",
+    "  poll<dyn Future<Output = u8>>",
+  ])
+  with_tool(() => {
+    expect run_command("rank -", input: drawn) == CommandResult {
+      stdout: printed([
+        "own µC   share  with callees  calls  routine",
+        "     9   90.0%             9      1  poll<~ (unresolved at 3:18)",
+        "     1   10.0%             1      1  poll<~ (unresolved at 3:4)",
+        "     0    0.0%                       (idle)",
+        "    10  100.0%                       (total)",
+      ]),
+      stderr: `wakeups: standard input:3:4: warning: "poll<~" could be "poll<Timer>" or `
+        + "\"poll<dyn Future<Output = u8>>\", so each such bar is counted by itself\n",
+    }
+  })
+}
+
+test "an = inside brackets is part of a name, unless it follows that name clipped" with scenarios {
+  drawn = printed([
+    "slice: 1 ms",
+    "mA |      4      |      3      |      2      |      1      |",
+    "   […>>         ][draw(~      ][poll<~      ][f<~         ]",
+    "legend:",
+    "  poll<dyn Future<Output = u8>>",
+    "  draw(int x = 0)",
+    "  poll<~ = poll<Timer>",
+    "  f<~ = f<fn() -> u8>",
+  ])
+  with_tool(() => {
+    expect run_command("rank -", input: drawn) == CommandResult {
+      stdout: printed([
+        "own µC   share  with callees  calls  routine",
+        "     4   40.0%             4      1  poll<dyn Future<Output = u8>>",
+        "     3   30.0%             3      1  draw(int x = 0)",
+        "     2   20.0%             2      1  poll<Timer>",
+        "     1   10.0%             1      1  f<fn() -> u8>",
+        "     0    0.0%                       (idle)",
+        "    10  100.0%                       (total)",
+      ]),
+    }
+  })
+}
