@@ -76,6 +76,8 @@ const sample: Str = """
           [k]
   legend:
   k = ble
+  f(x = 0)
+  g<y = 1> = h
   ```
   """
 

@@ -104,20 +104,53 @@ fn is_piece_of_chart(text: Str, pipes: [Int]) -> Bool {
     or (row != "" and not row.has('\t') and bars_in(row, 0, 0, pipes) is not none)
 }
 
-// A damaged legend has no operator's name, and at most one pair of brackets around a separator.
+// Returns where the bracket at `open` is closed. A damaged legend has no operator's name.
+fn closing(text: Str, open: Int) -> Int? {
+  for end in open + 1..text.size {
+    stretch = text.bytes[open..end + 1]
+    if stretch.count(c => "(<[".bytes.has(c)) == stretch.count(c => ")>]".bytes.has(c)) {
+      return end
+    }
+  }
+
+  none
+}
+
+fn openings(text: Str) -> List<Int> {
+  List.filled_by(text.size, at => at).filter(at => text[at] is '(' | '<' | '[')
+}
+
+fn is_in_brackets(text: Str, at: Int) -> Bool {
+  openings(text).any(open => closing(text, open) is some(close) and open < at < close)
+}
+
+// No damage makes a clipped label that fits its name and has a bracket which that name closes.
+fn split_entry(entry: Str) -> (Str, Str?) {
+  for at in 0..entry.size {
+    if entry.bytes[at..].starts_with(" = ") and not is_in_brackets(entry, at) {
+      return (entry[..at], entry[at + 3..])
+    }
+  }
+
+  (entry, none)
+}
+
 fn could_be_list(text: Str, allows_words: Bool) -> Bool {
-  (before, rest) = text.cut('[')
-  outer: Text = if (rest else "").cut(']').1 is some(after) { "{before}[]{after}" } else { text }
+  are_all_closed = openings(text).all(open => closing(text, open) is not none)
+  outer = List.filled_by(text.size, at => {
+    if are_all_closed and is_in_brackets(text, at) { u8('_') } else { text[at] }
+  })
+
   [",", ";", "|", "=", if allows_words { "  " } else { " " }].any(gap => outer.contains(gap))
 }
 
 fn is_legend_entry(entry: Str) -> Bool {
   if entry.starts_with("= ") or entry.ends_with(" =") { return false }
   if entry.char_list().first_where(c => c is '[' | ']') == ']' { return false }
-  front = entry.cut_text(" = ").0
+  (front, back) = split_entry(entry)
   if front.count("[") != front.count("[]") { return false }
-  name = (entry.cut_text(" = ").1 else entry).trim()
-  has_label = entry.contains(" = ")
+  name = (back else entry).trim()
+  has_label = back is not none
   is_list = could_be_list(name, allows_words: has_label)
     or (has_label and could_be_list(front.trim().trim_end_chars("|"), allows_words: true))
   undestructed = "::{name}".replace("::~", "::")

@@ -1,0 +1,85 @@
+// Writes legends from known labels and names, and checks that each is read back as it was meant.
+import ./chart
+import ./merging { Mark, clip }
+
+// The legend's names, and each label with its meanings.
+data Entries { names: List<Text> = [], keys: List<(Text, List<Text>)> = [] }
+
+fn read_line(line: Str) -> Entries {
+  legend = chart.read("slice: 1 s\nA|1|\nlegend:\n  {line}").legend
+  Entries { names: legend.names.keys(), keys: legend.keys.map((key, given) => (key, given.keys())) }
+}
+
+fn labeled(label: Text, name: Text) -> Entries {
+  Entries { names: [name], keys: [(label, [name])] }
+}
+
+table Stem | text: Str {
+  plain    | "f"
+  wide     | "同é"
+  less     | "operator<"
+  shift    | "T::operator>>="
+  arrow    | "operator->"
+}
+
+table Brackets | open: Str | close: Str {
+  round        | "("       | ")"
+  angle        | "<"       | ">"
+}
+
+// Outside brackets, most of these would end a name.
+table Filling | text: Str {
+  nothing     | ""
+  equals      | "x = 0"
+  two_equals  | "A = B, C  =  D"
+  words       | "dyn T"
+  array       | "int a[] = b"
+  closed      | "g<u8>() = h"
+  operator    | "p = operator> "
+}
+
+data Layer { brackets: Brackets, before: Filling, after: Filling }
+type Layers = List<Layer> where it.size <= 3
+data Name { stem: Stem, core: Filling, layers: Layers }
+
+fn Name.spell(self) -> Text {
+  var inside = Text(@core.text)
+  for layer in @layers {
+    inside = "{layer.before.text}T{layer.brackets.open}{inside}{layer.brackets.close}"
+    inside.add(layer.after.text)
+  }
+
+  "{@stem.text}({inside})"
+}
+
+test "a name or a label is read whole, whatever its brackets hold" (first: Name, second: Name) {
+  (label, name) = (first.spell(), second.spell())
+  expect read_line(name) == Entries { names: [name] }
+  for key in [label, Text(first.stem.text)] {
+    for meaning in [name, Text(second.stem.text)] {
+      expect read_line("{key} = {meaning}") == labeled(key, meaning)
+    }
+  }
+}
+
+test "a label that's its name clipped is a label, whichever brackets it leaves open" {
+  (name, mark) = (each("f<fn()->u8>", "f(p->q->r)", "f<T<u8>>(a)"), each(Mark.all))
+  for cuts in 1..(1 << name.size) {
+    label = clip(name, cuts, mark)
+    expect read_line("{label}  =  {name}") == labeled(label, name)
+  }
+}
+
+test "a bracket that's never closed doesn't hide the = after it" {
+  (label, name) = (each("lt<", "f(", "f(x)<"), each("less", "g(y = 1)", "operator>"))
+  expect read_line("{label} = {name}") == labeled(label, name)
+}
+
+test "a name that has lost its last bracket isn't split inside another pair" {
+  expect read_line("poll<dyn Future<Output = u8>") fails _
+}
+
+test "any kind of bracket closes any other" {
+  name = "f{each("(", "<")}x = 0{each(")", ">")}"
+  expect read_line(name) == Entries { names: [name] }
+}
