@@ -57,8 +57,10 @@ None.
   two spaces in a row, outside brackets and apart from a C++ operator's symbol. So is a bare
   `heart rate`. A list is taken for one name if it's joined by `/` or `+`, or is beside an `=` with
   single spaces between its names.
+- In that test for a list, brackets hide nothing if one of them is never closed. So
+  `poll<dyn Future<Output = u8>` is rejected, and isn't cut at its ` = `.
 - A legend line that could be a damaged row of bars is rejected: one with a `]` before any `[`, or
-  with a `[` that's neither part of `[]` nor after an `=`.
+  with a `[` that's neither part of `[]` nor after the ` = ` that ends a label.
 - Columns are counted as they look in a terminal. A tab or another control character in the current
   row, a row of bars or the legend is rejected.
 - A bar's label can't hold `[` or `]`. Give such a name a label in the legend, as in

@@ -127,6 +127,11 @@ first chart's total, such as `5%`. It works alone or with either option above.
 - **`legend:`** is followed by one full name on each line. A line such as `hr = heart_rate`, with
   spaces around the `=`, says what one label means, whether it's clipped or not. A name of several
   words needs such a line, as in `heart rate = heart rate`, so that it can't be mistaken for a list.
+- **A ` = ` between a bracket and the one that closes it** is part of a name or label, as in
+  `draw(int x = 0)`, and the first other one ends the label. But a line's first ` = ` always ends a
+  clipped label that fits the rest of the line, as in `f<~ = f<fn() -> u8>`. Any of `)`, `>` and `]`
+  closes the latest open `(`, `<` or `[`, apart from a C++ operator's symbol. So a name whose brackets
+  don't pair, such as `f(int x = 1 << 2)`, needs a label before it, or it's cut at its own ` = `.
 - Blank lines and lines that start with `#` are skipped. You can also pass a whole bug report, if its
   one chart is in a Markdown code block between lines of three or more backticks.
 

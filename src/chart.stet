@@ -217,7 +217,7 @@ fn Draft.skip_comment(edit self, line: Line) {
 // Reads "full_name" or "label = full_name".
 fn Draft.add_to_legend(edit self, line: Line, entry: Str) {
   line.check_printable()
-  (first, second) = entry.cut_text(" = ")
+  (first, second) = lists.cut_entry(entry)
 
   // If a damaged row were taken for a name, its bars' charges would go to their callers.
   if entry.cut('[').0.has(']') {
