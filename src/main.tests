@@ -874,3 +874,34 @@ test "an = inside brackets is part of a name, unless it follows that name clippe
     }
   })
 }
+
+test "a second --limit or --per exits with 2, even with the same value" with scenarios {
+  (command, option) = each(
+    ("compare --limit 5% --limit 20 a b", "--limit"),
+    ("compare --limit 20 --limit 5% a b", "--limit"),
+    ("compare --limit=20 a b --limit 20", "--limit"),
+    ("compare --per draw --limit 0 --per tick a b", "--per"),
+    ("rank --per draw --per tick a", "--per"),
+    ("rank --per tick a --per=tick", "--per"),
+  )
+  with_tool(() => {
+    write_file(
+      "a",
+      "slice: 1 ms\nmA |      3      |      4      |\n   [tick        ][draw        ]",
+    )
+    write_file(
+      "b",
+      "slice: 1 ms\nmA |      3      |      9      |\n   [tick        ][draw        ]",
+    )
+    expect run_command(command)
+      == CommandResult { exit_code: 2, stderr: "wakeups: {option} was given twice (see --help)\n" }
+  })
+}
+
+test "a second --average changes nothing" with scenarios {
+  command = each("rank before --average", "compare before after --average")
+  with_tool(() => {
+    twice = run_command("{command} --average")
+    expect twice.exit_code == 0 and twice == run_command(command)
+  })
+}
