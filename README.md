@@ -108,7 +108,8 @@ OLD, at any depth, once both charts' names have been expanded. The second chart 
 
 `compare --limit AMOUNT` prints the whole report, and then exits with 4 if the exact total rose by
 more than AMOUNT. That's a number in the report's unit, such as `20` or `0.5`, or a percentage of the
-first chart's total, such as `5%`. It works alone or with either option above.
+first chart's total, such as `5%`. It works alone or with either option above. Giving `--limit` or
+`--per` more than once exits 2, even if the values are equal.
 
     out/wakeups compare --average --limit 5% released.txt candidate.txt
 

@@ -177,7 +177,8 @@ fn run(command: Command) {
 }
 
 fn main() -> u8 {
-  command = cli.read<Command>("wakeups") catch e { return cli.report(e) }
+  // If only an option's last value counted, a build could pass a limit that it broke.
+  command = cli.read<Command>("wakeups", reject_repeats: true) catch e { return cli.report(e) }
   run(command) catch failure {
     (:rejected(message)
       | :misused(message)
