@@ -905,3 +905,36 @@ test "a second --average changes nothing" with scenarios {
     expect twice.exit_code == 0 and twice == run_command(command)
   })
 }
+
+test "two charts that number their routines differently show no change" with scenarios {
+  first = printed([
+    "slice: 1 ms",
+    "mA |      1      |      9      |",
+    "   [#1          ][#2          ]",
+    "legend:",
+    "  #1 = ble_sync",
+    "  #2 = ble_scan",
+    "  # 1 = old, unused",
+  ])
+  second = printed([
+    "slice: 1 ms",
+    "mA |      1      |      9      |",
+    "   [#2          ][#1          ]",
+    "legend:",
+    "  #1  = ble_scan",
+    "  #2  = ble_sync",
+    "  #10 = spi_write",
+    "  #hr = old, unused",
+  ])
+  with_tool(() => {
+    expect run_compare("", first, second) == CommandResult {
+      stdout: printed([
+        "before µC  after µC  change  call path",
+        "        1         1       0  ble_sync",
+        "        9         9       0  ble_scan",
+        "        0         0       0  (idle)",
+        "       10        10       0  (total)",
+      ]),
+    }
+  })
+}
