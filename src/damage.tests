@@ -76,6 +76,7 @@ const sample: Str = """
           [k]
   legend:
   k = ble
+  #1 = n
   f(x = 0)
   g<y = 1> = h
   ```

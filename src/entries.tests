@@ -83,3 +83,33 @@ test "any kind of bracket closes any other" {
   name = "f{each("(", "<")}x = 0{each(")", ">")}"
   expect read_line(name) == Entries { names: [name] }
 }
+
+test "a line that starts with # is a comment, unless the rest of its label is digits" {
+  (digits, others) = (["", "0", "7", "9"], ["a", "#", "-", "/", ":", "٣", " 1"])
+  pieces = List.filled_by(3, _ => each(digits[..] + others[..]))
+  label = "#{pieces.join("")}"
+  is_numbered = label != "#" and pieces.all(piece => digits.has(piece))
+  for gap in [" = ", "   =  ", "\u{a0} = "] {
+    expect read_line("{label}{gap}ble")
+      == if is_numbered { labeled(label, "ble") } else { Entries {} }
+  }
+
+  for rest in ["", "=ble", " =ble", " = ", " ble", " is x = ble"] {
+    expect read_line(label + rest) == Entries {}
+  }
+}
+
+test "a numbered label is like any other, whatever its name" (number: u64, name: Name) {
+  label = "#{number}"
+  expect read_line("{label} = {name.spell()}") == labeled(label, name.spell())
+  for wrong in ["~", ", g", " = g", "\tg"] {
+    expect read_line("{label} = {name.spell()}{wrong}") fails _
+  }
+}
+
+test "a numbered label's line is a comment outside the legend" {
+  lines = ["slice: 1 s", "legend:", "A|1  |", "legend:", " [#1]"]
+  at = each(0..=lines.size)
+  found = chart.read((lines[..at] + ["#1 = ble"] + lines[at..]).join("\n"))
+  expect found.naming.routines == [:named(if at is 2 | 4 { "ble" } else { "#1" })]
+}

@@ -159,6 +159,12 @@ fn is_legend_entry(entry: Str) -> Bool {
     and not ["~", "…", ".."].any(mark => undestructed.contains(mark))
 }
 
+fn is_numbered_entry(entry: Str) -> Bool {
+  (front, some(_)) = split_entry(entry) else return false
+  label = front.trim().char_list()
+  label.size >= 2 and label[0] == '#' and label[1..].all(c => c is '0'..='9')
+}
+
 fn starts_with_unit(line: Str) -> Bool {
   line.has('|') and places_of(line.cut('|').0, "A") is not none
 }
@@ -208,8 +214,9 @@ pub fn read(text: Str) -> PlainChart {
   for number in first..=last {
     (line, refused) = (lines[number - 1], Refused { line: number })
     content = line.trim()
-    if content.starts_with("#") and holds_bar(line, pipes) { warned_comments.push(number) }
-    if content == "" or content.starts_with("#") { continue }
+    is_comment = content.starts_with("#") and not (is_in_legend and is_numbered_entry(content))
+    if is_comment and holds_bar(line, pipes) { warned_comments.push(number) }
+    if content == "" or is_comment { continue }
 
     is_printable = not line.char_list().any(c => c.is_unsafe_to_print())
     if content.starts_with("[") {
