@@ -133,8 +133,11 @@ first chart's total, such as `5%`. It works alone or with either option above. G
   clipped label that fits the rest of the line, as in `f<~ = f<fn() -> u8>`. Any of `)`, `>` and `]`
   closes the latest open `(`, `<` or `[`, apart from a C++ operator's symbol. So a name whose brackets
   don't pair, such as `f(int x = 1 << 2)`, needs a label before it, or it's cut at its own ` = `.
-- Blank lines and lines that start with `#` are skipped. You can also pass a whole bug report, if its
-  one chart is in a Markdown code block between lines of three or more backticks.
+- **A comment** is a line that starts with `#`. It's skipped, and so is a blank line. But in the
+  legend, `#1 = ble_sync` is an ordinary `=` line. That's only so if the label is `#` and then digits
+  0 to 9, so `#hr = heart_rate` and `# 1 = ble_sync` are comments, and a bar `[#hr]` keeps that name.
+- You can also pass a whole bug report, if its one chart is in a Markdown code block between lines of
+  three or more backticks.
 
 A chart can't go on in a second block. Outside its own, a line is rejected if it's just `legend:`, or
 holds only named bars whose brackets all line up with the current row. Other text there is ignored. A

@@ -179,7 +179,7 @@ fn Draft.add(edit self, line: Line) {
   if content.is_empty() { return }
 
   // The chart's own lines are looked for first, so that the legend can never swallow one.
-  if content.starts_with("#") {
+  if content.starts_with("#") and not (@is_in_legend and has_numbered_label(content)) {
     @skip_comment(line)
   } else if content.starts_with("[") {
     @add_bars(line)
@@ -204,6 +204,13 @@ const unknown_line: Str =
 
 fn is_current_row(text: Str) -> Bool {
   text.cut('|') is (unit, some(_)) and units.current_places(unicode.trim(unit)) is not none
+}
+
+// Says whether a line is like "#1 = ble_sync".
+fn has_numbered_label(entry: Str) -> Bool {
+  lists.cut_entry(entry) is (label, some(_))
+    and unicode.trim(label).strip_prefix("#") is some(number)
+    and units.is_digits(number)
 }
 
 // A row may be commented out on purpose, or may only be numbered, as in "#1".

@@ -38,7 +38,7 @@ pub table BadNumber | message: Str {
 
 const decimal_chars = ascii_set("0123456789.-")
 
-fn is_digits(text: Str) -> Bool {
+pub fn is_digits(text: Str) -> Bool {
   not text.is_empty() and text.bytes.all(byte => byte.is_digit())
 }
 
