@@ -938,3 +938,36 @@ test "two charts that number their routines differently show no change" with sce
     }
   })
 }
+
+test "a name in the legend with a zero-width space is rejected" with scenarios {
+  drawn = printed([
+    "slice: 1 ms",
+    "mA |      1      |      9      |",
+    "   [ble_s~      ][ble_s~      ]",
+    "legend:",
+    "  ble_sync",
+    "  \u{200b}ble_scan",
+  ])
+  with_tool(() => {
+    expect run_command("rank -", input: drawn) == CommandResult {
+      exit_code: 1,
+      stderr: "wakeups: standard input:6:3: U+200B is an invisible character\n",
+    }
+  })
+}
+
+test "a comment that ends in a lone carriage return is rejected" with scenarios {
+  drawn = printed([
+    "slice: 1 ms",
+    "mA |      1      |      9      |",
+    "   [main                      ]",
+    "# radio\r                 [ble_scan    ]",
+  ])
+  with_tool(() => {
+    write_file("a.txt", drawn)
+    expect run_command("rank a.txt") == CommandResult {
+      exit_code: 1,
+      stderr: "wakeups: a.txt:4:1: this comment has a carriage return with more text after it\n",
+    }
+  })
+}
