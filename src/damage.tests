@@ -20,6 +20,8 @@ table Damage | text: Str {
   point      | "."
   comment    | "#"
   tab        | "\t"
+  invisible  | "\u{200b}"
+  lone_cr    | "\r"
 }
 
 type Outcome = accepted(PlainChart) | rejected_at(Int?)

@@ -48,6 +48,18 @@ fn duration(text: Str) -> Int? {
     .first()
 }
 
+pub const invisible_chars: List<Char> = [
+  (0xad, 0xad),
+  (0x200b, 0x200f),
+  (0x202a, 0x202e),
+  (0x2060, 0x2069),
+  (0xfeff, 0xfeff),
+]
+  .flat_map(((first, last)) => List.filled_by(last - first + 1, k => first + k))
+  .filter_map(code => Char.of(u32(code)))
+
+pub fn is_refused(c: Char) -> Bool { c.is_unsafe_to_print() or invisible_chars.has(c) }
+
 fn columns_of(line: Str, wanted: Char) -> List<Int> {
   var columns = List<Int>(), column = 1
   for c in line.chars {
@@ -66,7 +78,7 @@ fn bars_in(text: Str, line: Int, depth: Int, pipes: [Int]) -> List<PlainBar>? {
       (none, '[') => open = column
       (none, _) | (some(_), '[') => return none
       (some(from), ']') => {
-        if label.is_blank() { return none }
+        if label.trim() == "" { return none }
         if not pipes.has(from) and not pipes.has(from - 1) { return none }
         if not pipes.has(column) and not pipes.has(column + 1) { return none }
         slices = List
@@ -198,12 +210,12 @@ fn extent(lines: [Str]) -> (Int, Int) {
 // Says whether this may come before a fence. A number is the only list marker that damage can make.
 fn may_lead(text: Str) -> Bool {
   (number, rest) = text.trim_start().cut('.')
-  text.is_blank()
+  text.trim() == ""
     or (number != ""
       and number.bytes.all(byte => byte.is_digit())
       and rest is some(gap)
       and gap.starts_with(" ")
-      and gap.is_blank())
+      and gap.trim() == "")
 }
 
 pub fn read(text: Str) -> PlainChart {
@@ -215,10 +227,11 @@ pub fn read(text: Str) -> PlainChart {
     (line, refused) = (lines[number - 1], Refused { line: number })
     content = line.trim()
     is_comment = content.starts_with("#") and not (is_in_legend and is_numbered_entry(content))
+    if is_comment and (content.cut('\r').1 else "").trim() != "" { fail refused }
     if is_comment and holds_bar(line, pipes) { warned_comments.push(number) }
     if content == "" or is_comment { continue }
 
-    is_printable = not line.char_list().any(c => c.is_unsafe_to_print())
+    is_printable = not line.char_list().any(is_refused)
     if content.starts_with("[") {
       if pipes.is_empty() or not is_printable { fail refused }
       for bar in bars_in(line, number, depth, pipes) else fail refused {
