@@ -61,8 +61,8 @@ None.
   `poll<dyn Future<Output = u8>` is rejected, and isn't cut at its ` = `.
 - A legend line that could be a damaged row of bars is rejected: one with a `]` before any `[`, or
   with a `[` that's neither part of `[]` nor after the ` = ` that ends a label.
-- Columns are counted as they look in a terminal. A tab or another control character in the current
-  row, a row of bars or the legend is rejected.
+- Columns are counted as they look in a terminal.
+- A carriage return before a comment's `#`, or with only white space after it, is allowed.
 - A bar's label can't hold `[` or `]`. Give such a name a label in the legend, as in
   `d = -[Face draw]`.
 - In a bug report, a second current row anywhere is rejected. Any line that starts with a unit and a

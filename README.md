@@ -94,7 +94,8 @@ OLD, at any depth, once both charts' names have been expanded. The second chart 
     out/wakeups compare --rename 'on_wrist_raise = on_wake' released.txt candidate.txt
 
 - OLD and NEW are full names, such as `operator==` or `-[Face draw]`, with exactly one ` = ` between
-  them. Spaces at either end of a name are ignored. It can't be empty or hold a control character.
+  them. Spaces at either end of a name are ignored. It can't be empty, or hold a control character
+  or an invisible one.
 - Give the option once for each OLD. The renames all apply at once, so `a = b` with `b = a` swaps two
   names, and `a = b` with `b = c` doesn't turn `a` into `c`.
 - If the first chart already has a routine named NEW, the two count as one. If none of its bars has the
@@ -144,6 +145,12 @@ holds only named bars whose brackets all line up with the current row. Other tex
 comment below the current row gets a warning if it holds a named bar that lines up, as
 `#1   [ble_scan]` may, and is still skipped. **Stray bars that don't line up go unnoticed,** and
 nothing lines up after a tab.
+
+A tab, another control character or an invisible one is rejected in the current row, a row of bars or
+the legend. The invisible ones are U+00AD, U+200B to U+200F, U+202A to U+202E, U+2060 to U+2069 and
+U+FEFF, though a byte order mark may start the file. A comment may hold any of them, but it's rejected
+if it has a carriage return with more text after it. **Names are compared exactly,** so an `é` that's
+encoded in two ways makes two names.
 
 A clipped name is expanded if it fits just one name in the legend, and has no *rival*: another bar
 whose label it fits, but which can't be that routine. If the legend only has `ble_sync`, then a bar

@@ -213,8 +213,13 @@ fn has_numbered_label(entry: Str) -> Bool {
     and units.is_digits(number)
 }
 
-// A row may be commented out on purpose, or may only be numbered, as in "#1".
 fn Draft.skip_comment(edit self, line: Line) {
+  // An editor may show what follows as a line of its own.
+  if unicode.trim(line.text).has('\r') {
+    fail line.rejected("this comment has a carriage return with more text after it")
+  }
+
+  // A row may be commented out on purpose, or may only be numbered, as in "#1".
   if @currents is some(currents) and currents.has_bar(line) {
     message = "this line is a comment, so its bars are skipped"
     @skipped.push(Warning { place: line.start(), message })

@@ -18,15 +18,23 @@ pub fn Line.start(self) -> Place {
 // Rejects the line as a whole.
 pub fn Line.rejected(self, message: Str) -> Rejected { Rejected { place: @start(), message } }
 
-// Refuses tabs, whose width is unknown, and the characters that a terminal would act on.
+// Leaves out tabs, whose width is unknown, the characters that a terminal would act on, and those
+// that can't be seen, which would make two different names look alike.
+pub fn is_printable(c: Char) -> Bool { not c.is_unsafe_to_print() and not is_invisible(c) }
+
+fn is_invisible(c: Char) -> Bool {
+  Int(c) is 0xad | 0x200b..=0x200f | 0x202a..=0x202e | 0x2060..=0x2069 | 0xfeff
+}
+
 pub fn Line.check_printable(self) {
   for (offset, c) in unicode.char_indices(@text) {
-    if not c.is_unsafe_to_print() { continue }
+    if is_printable(c) { continue }
     place = Place { line: @number, column: 1 + unicode.display_width(@text[..offset]) }
     message: Text = if c == '\t' {
       "a tab has no fixed width, so use spaces"
     } else {
-      "U+{Int(c).hex(4).upper_ascii()} is a control character"
+      kind = if c.is_unsafe_to_print() { "a control" } else { "an invisible" }
+      "U+{Int(c).hex(4).upper_ascii()} is {kind} character"
     }
 
     fail Rejected { place, message }
