@@ -971,3 +971,36 @@ test "a comment that ends in a lone carriage return is rejected" with scenarios 
     }
   })
 }
+
+const doubtful_set: Str = """
+  slice: 1 ms
+  mA |      1      |
+     [f(set~      ]
+  legend:
+    f(set<set<int> > s)
+    f(set<int> s)
+  """
+
+fn unknown_count(place: Str, path: Str) -> Text {
+  "wakeups: {place}: this call may be \"{path}\", so the number of those is unknown"
+}
+
+test "--per gives the place of a bar that may be a name with the separator" with scenarios {
+  name = each("f(set<int> s)", "f(set<set<int> > s)")
+  with_tool(() => {
+    write_file("a", doubtful_set)
+    write_file("b", "{doubtful_set}\nf(set~ = {name}")
+    ran = run_command("{each("rank a", "compare a b", "compare b a")} --per '{name}'")
+    expect ran.exit_code == 1 and ran.stdout == ""
+    expect ran.stderr.lines()[1..] == [unknown_count("a:3:4", name)]
+  })
+}
+
+test "so it does if only a rename gives that name the separator" with scenarios {
+  old_name = each("f(set<int> s)", "f(set<unlisted> s)")
+  with_tool(() => {
+    ran = run_compare("--rename '{old_name} = g > h' --per 'g > h'", doubtful_set, one_tick)
+    expect ran.exit_code == 1 and ran.stdout == ""
+    expect ran.stderr.lines()[2..] == [unknown_count("a:3:4", "g > h")]
+  })
+}
