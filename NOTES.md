@@ -30,7 +30,9 @@ None.
 - A limit is written as a reading is, so `.5`, `+5` and `1e3` exit 2, but it may have any number of
   digits. If the first total is zero, any rise is more than a limit in percent.
 - A name in `--per PATH` may itself hold ` > `, as `f(set<set<int> > s)` does. If several of the first
-  chart's paths are written alike, PATH means the deepest, in both charts.
+  chart's paths are written alike, PATH means the deepest, in both charts. If none of its resolved
+  paths is written so, the message gives the first call that may be. An unresolved bar is only taken
+  for a name with ` > ` if that chart has the name in its legend, on a bar or as a rename's NEW.
 - `--rename 'a = = b'` exits 2, since it has two ` = ` that share a space. So does an OLD that's given
   twice with the same NEW. `a = a` is allowed. A tab is a control character even at the end of a name.
 - OLD and NEW are never expanded, so OLD matches neither a label that stands for another name nor an

@@ -15,7 +15,13 @@ pub type CallPath = List<Text> where it.size > 0
 // A C++ name may itself hold " > ", so the chart's own paths say where the text is split.
 pub fn read_path(text: Str, chart: Chart) -> CallPath {
   written = " > {text}"
+  last_resolved_path(written, chart)
+    else first_possible_path(written, chart)
+    else text.split_text(" > ").map(name => Text(name))
+}
 
+// Here and below, `written` is a path with " > " before each of its names.
+fn last_resolved_path(written: Str, chart: Chart) -> List<Text>? {
   // For each call whose path the text begins with, this has where that path ends.
   var ends = List<Size?>()
   for at, call in chart.tree.calls {
@@ -30,13 +36,76 @@ pub fn read_path(text: Str, chart: Chart) -> CallPath {
   }
 
   var names = List<Text>(), next: Size? = ends.find_last_where(end => end == written.size)
-  if next is none { return text.split_text(" > ").map(name => Text(name)) }
+  if next is none { return none }
   while next is some(call) {
     names.push(chart.naming.routines[call].title())
     next = chart.tree.calls[call].caller
   }
 
   names.reversed()
+}
+
+// Finds the first call whose path may be written this way, and the names that it would then have.
+fn first_possible_path(written: Str, chart: Chart) -> List<Text>? {
+  candidates = candidates_in(written, chart)
+
+  // For each call, this maps each offset where its name may end to that of the " > " before it.
+  var spans = List<Map<Size, Size>>()
+  for at, call in chart.tree.calls {
+    starts: List<Size> = if call.caller is some(caller) { spans[caller].keys() } else { [0] }
+    spans.push(Map())
+    for start in starts {
+      for candidate in candidates.get(start) else continue {
+        if candidate.may_be(chart, at) {
+          spans[at][start + " > ".size + candidate.name.size] = start
+        }
+      }
+    }
+  }
+
+  var names = List<Text>(), next: Size? = spans.find_where(ends => ends.has(written.size))
+  if next is none { return none }
+  var end = written.size
+  while next is some(call) {
+    start = spans[call][end]
+    names.push(written[start + " > ".size..end])
+    end = start
+    next = chart.tree.calls[call].caller
+  }
+
+  names.reversed()
+}
+
+// A name that a path may hold, and those that are renamed to it.
+data Candidate { name: Text, old_names: List<Text> }
+
+fn Candidate.may_be(self, chart: Chart, call: Size) -> Bool {
+  match chart.naming.routines[call] {
+    :named(name) => name == @name
+    :unresolved(label, _) => chart.legend.may_mean_any(label, @old_names)
+  }
+}
+
+// Maps the offset of each " > " to the names that may follow it. Only one that the chart knows can
+// run past the next " > ", or else a bar labeled "ma~" could be all of "main > tick".
+fn candidates_in(written: Str, chart: Chart) -> Map<Size, List<Candidate>> {
+  var known = chart.legend.names.union(Set.of(chart.renames.new_names.values()))
+  for routine in chart.naming.routines {
+    if routine is :named(name) { known.add(name) }
+  }
+
+  known.retain(name => name.has('>') and written.contains(name))
+  var candidates = Map<Size, List<Candidate>>()
+  for start in 0..written.size {
+    if not written.bytes[start..].starts_with(" > ") { continue }
+    rest = written[start + " > ".size..]
+    var names = known.filter(name => rest.starts_with(name))
+    names.add(rest.cut_text(" > ").0)
+    candidates[start] =
+      names.map(name => Candidate { name, old_names: chart.renames.old_names(name) })
+  }
+
+  candidates
 }
 
 // Why a path's calls can't be counted. The place is that of the first call that may have the path.
