@@ -61,16 +61,21 @@ fn first_possible_path(written: Str, chart: Chart) -> List<Text>? {
         }
       }
     }
+
+    if spans[at].has(written.size) { return names_down_to(at, written, chart.tree, spans) }
   }
 
-  var names = List<Text>(), next: Size? = spans.find_where(ends => ends.has(written.size))
-  if next is none { return none }
-  var end = written.size
+  none
+}
+
+// Follows the spans back from a call whose name ends the text.
+fn names_down_to(last: Size, written: Str, tree: CallTree, spans: [Map<Size, Size>]) -> List<Text> {
+  var names = List<Text>(), next: Size? = last, end = written.size
   while next is some(call) {
     start = spans[call][end]
     names.push(written[start + " > ".size..end])
     end = start
-    next = chart.tree.calls[call].caller
+    next = tree.calls[call].caller
   }
 
   names.reversed()
