@@ -1,7 +1,12 @@
 # Notes
 
 ## Open questions about the spec
-None.
+- Should `--rename` take a name that holds ` = `, now that the legend does? It still needs exactly
+  one ` = `, so `draw(int x = 0)` can't be renamed.
+- Should `#1 = ble_sync` be rejected if an invisible character is among its digits or in its ` = `?
+  Today that makes it a comment, so the name is lost with no warning.
+- Should a comment be rejected for U+2028 or another rare line break, as it is for a carriage return?
+  Today the text after one is skipped.
 
 ## Rules that must always hold
 1. Each time slice is charged once: to the deepest bar that's active in it, or else to idle.
@@ -20,6 +25,8 @@ None.
    are accepted and the whole report is printed. Rounding never decides it.
 10. A rename moves no charge from one bar to another, and each side still adds up to its total.
 11. The order in which the renames are given never changes the report.
+12. A clipped label with no `=` line that fits two of the legend's names is never expanded.
+13. No limit that's given is silently ignored.
 
 ## Other rules that a user would notice
 - A current has to be a whole number of nA, and a slice a whole number of ns. A finer one is

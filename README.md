@@ -226,13 +226,14 @@ with no warning, and then a range or a count of calls can be wrong too.
 
 **Only tested,** since the proofs stop there:
 - Finding the chart in a bug report, reading a number and its unit, and how wide text is on a screen.
-- Reading the legend's lines, which includes telling a name from a list or from a damaged row of bars,
-  and passing that legend and the chart's bars on to be named and compared.
-- Which comments get a warning.
+- Reading the legend's lines, which includes finding where a label ends and telling a name from a list,
+  a comment or a damaged row of bars, and passing that legend and the chart's bars on to be named and
+  compared.
+- Which characters are printable, and which comments get a warning or are rejected.
 - That a whole chart that's well drawn is accepted, that any other kind of wrong line is rejected,
   and the place and wording of each rejection and warning.
-- Reading PATH and AMOUNT, the size of each unit, and handing the right charts and divisors to the
-  report and the limit.
+- Splitting PATH into names, reading AMOUNT, refusing a second one of either, the size of each unit,
+  and handing the right charts and divisors to the report and the limit.
 - Reading `OLD = NEW`, renaming the first chart alone, and that the order of the renames changes
   nothing else that's printed.
 - That repeating a capture end to end changes no resolved path's average, nor the average total.
@@ -248,6 +249,9 @@ rejected just as a slow, separate reader says. Averages, their order and a limit
 against generated runs too, and renames against charts that are redrawn in the new names. Scripts run
 charts of 200,000 slices, with half of them unresolved, with 10,000 renames or with the largest readings
 and slices, and of 500,000 bars.
+
+Other tests read back generated legend lines, put each invisible character in each place of a chart, and
+check `--per` against every path that a generated chart's calls may have.
 
 **Checked at run time:** overflow, indexes and what each function requires of its caller, where they
 aren't proved. The proofs are about runs that finish, so they don't rule out a panic.
