@@ -1,19 +1,12 @@
 # Notes
 
-## Open questions about the spec
-- Should `--rename` take a name that holds ` = `, now that the legend does? It still needs exactly
-  one ` = `, so `draw(int x = 0)` can't be renamed.
-- Should `#1 = ble_sync` be rejected if an invisible character is among its digits or in its ` = `?
-  Today that makes it a comment, so the name is lost with no warning.
-- Should a comment be rejected for U+2028 or another rare line break, as it is for a carriage return?
-  Today the text after one is skipped.
-
 ## Rules that must always hold
 1. Each time slice is charged once: to the deepest bar that's active in it, or else to idle.
 2. The charges in a report add up exactly to its total, which is the chart's, or with `--per` that of
    the path's calls with their callees. No charge is rounded, and an average only as it's printed.
 3. Every bar below the top row lies within one caller. A bar that straddles two is rejected.
-4. An ambiguous clipped name is never merged with another routine, in one chart or across two.
+4. An ambiguous clipped name is never merged with another routine, in one chart or across two. So a
+   clipped label with no `=` line is never expanded if it fits two of the legend's names.
 5. A comparison matches two calls only if their whole call paths are the same.
 6. A chart that can't be read without guessing is rejected, with its line, and no report is printed.
 7. Whichever names the unresolved bars turn out to have, of those that they may be, each resolved
@@ -21,12 +14,11 @@
    this still holds, and a single figure is the true change, rounded to the nearest. With `--rename`,
    a bar of the first chart that turns out to be OLD counts as NEW.
 8. Repeating a capture end to end changes none of its resolved paths' averages, nor its average total.
-9. The exit code is 4 just when the exact total rises by more than `--limit`, given that both charts
-   are accepted and the whole report is printed. Rounding never decides it.
-10. A rename moves no charge from one bar to another, and each side still adds up to its total.
-11. The order in which the renames are given never changes the report.
-12. A clipped label with no `=` line that fits two of the legend's names is never expanded.
-13. No limit that's given is silently ignored.
+9. No limit that's given is silently ignored. Once both charts are accepted and the whole report is
+   printed, the exit code is 4 just when the exact total rose by more than `--limit`. Rounding never
+   decides it.
+10. Renames change only names. They move no charge from one bar to another, and the order in which
+    they're given never changes the report.
 
 ## Other rules that a user would notice
 - A current has to be a whole number of nA, and a slice a whole number of ns. A finer one is
@@ -64,10 +56,8 @@
   name in it is rejected if it's clipped.
 - A legend line that could be a list is rejected: one whose name or label has a `,`, `;`, `|`, `=` or
   two spaces in a row, outside brackets and apart from a C++ operator's symbol. So is a bare
-  `heart rate`. A list is taken for one name if it's joined by `/` or `+`, or is beside an `=` with
-  single spaces between its names.
-- In that test for a list, brackets hide nothing if one of them is never closed. So
-  `poll<dyn Future<Output = u8>` is rejected, and isn't cut at its ` = `.
+  `heart rate`. Brackets hide nothing if one of them is never closed, so `poll<dyn Future<Output = u8>`
+  is rejected too, and isn't cut at its ` = `.
 - A legend line that could be a damaged row of bars is rejected: one with a `]` before any `[`, or
   with a `[` that's neither part of `[]` nor after the ` = ` that ends a label.
 - Columns are counted as they look in a terminal.

@@ -161,6 +161,15 @@ A real name that holds a clip mark, as `operator~` and `log(char*, ...)` do, is 
 the legend can't list it, and `operator~` is expanded to `operator+` if that's the one name it fits.
 Give it another name in the legend, as in `operator~ = bit_not`.
 
+## Known limits
+
+- `--rename` needs exactly one ` = `, so it can't take a name such as `draw(int x = 0)`.
+- An invisible character among the digits of `#1 = ble_sync`, or in its ` = `, makes that line a
+  comment, so the name is lost with no warning.
+- A comment hides the text after U+2028 or another rare line break.
+- A list in the legend is taken for one name if it's joined by `/` or `+`, or is beside an `=` with
+  single spaces between its names.
+
 ## What's proved, and what's tested
 
 The proofs trust each chart's legend. If it leaves out a routine, a clipped bar can get the wrong name
