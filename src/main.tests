@@ -1004,3 +1004,189 @@ test "so it does if only a rename gives that name the separator" with scenarios 
     expect ran.stderr.lines()[2..] == [unknown_count("a:3:4", "g > h")]
   })
 }
+
+test "a chart may have a byte order mark, CR LF and its legend first" with scenarios {
+  lines = [
+    "\u{feff}legend:",
+    "  walk_tree",
+    "slice: 0.5 s",
+    "µA |      2      |      2      |      4      |      4      |      4      |      4      |",
+    "   [walk_tree                 ][zip         ][draw                      ]",
+    "                 [walk~       ]                            [spi         ]",
+  ]
+  with_tool(() => {
+    expect run_command("rank -", input: lines.join("\r\n") + "\r\n") == CommandResult {
+      stdout: printed([
+        "own µC   share  with callees  calls  routine",
+        "     2   20.0%             4      1  draw",
+        "     2   20.0%             2      2  walk_tree",
+        "     2   20.0%             2      1  zip",
+        "     2   20.0%             2      1  spi",
+        "     2   20.0%                       (idle)",
+        "    10  100.0%                       (total)",
+      ]),
+    }
+  })
+}
+
+test "a bar that straddles two callers is rejected" with scenarios {
+  drawn = printed([
+    "slice: 1 ms",
+    "mA |      1      |      9      |",
+    "   [sync        ][draw        ]",
+    "   [spi                       ]",
+  ])
+  with_tool(() => {
+    expect run_command("rank -", input: drawn) == CommandResult {
+      exit_code: 1,
+      stderr: printed([
+        `wakeups: standard input:4:4: "spi" straddles two callers, "sync" and "draw"`,
+      ]),
+    }
+  })
+}
+
+test "a destructor's bars are added together, and those of a doubtful label aren't" with scenarios {
+  drawn = printed([
+    "slice: 1 ms",
+    "mA |      1      |      2      |      4      |      8      |      16     |      19     |",
+    "   [~Face       ][~Face       ][~sync       ][ble_sync    ][ble_s~      ][ble_sc~     ]",
+    "legend:",
+    "  ble_sync",
+  ])
+  doubts = [
+    `3:32: warning: "~sync" could be "~sync" or "ble_sync"`,
+    `3:60: warning: "ble_s~" could be "ble_sync" or "ble_sc~"`,
+    `3:74: warning: "ble_sc~" fits no name in the legend`,
+  ]
+  warnings = doubts.map(doubt => {
+    "wakeups: standard input:{doubt}, so each such bar is counted by itself\n"
+  })
+
+  with_tool(() => {
+    expect run_command("rank -", input: drawn) == CommandResult {
+      stdout: printed([
+        "own µC   share  with callees  calls  routine",
+        "    19   38.0%            19      1  ble_sc~ (unresolved at 3:74)",
+        "    16   32.0%            16      1  ble_s~ (unresolved at 3:60)",
+        "     8   16.0%             8      1  ble_sync",
+        "     4    8.0%             4      1  ~sync (unresolved at 3:32)",
+        "     3    6.0%             3      2  ~Face",
+        "     0    0.0%                       (idle)",
+        "    50  100.0%                       (total)",
+      ]),
+      stderr: warnings.join(""),
+    }
+  })
+}
+
+test "a renamed callee's range takes in an unresolved bar beside it" with scenarios {
+  first = printed([
+    "slice: 1 ms",
+    "mA |      1      |      10     |      30     |",
+    "   [main                                    ]",
+    "                 [ble_sync    ][ble~        ]",
+    "legend:",
+    "  ble_sync",
+    "  ble_scan",
+  ])
+  second = printed([
+    "slice: 1 ms",
+    "mA |      1      |      35     |      5      |",
+    "   [main                                    ]",
+    "                 [radio_sync  ][ble_sync    ]",
+  ])
+  with_tool(() => {
+    expect run_compare("--rename 'ble_sync = radio_sync'", first, second) == CommandResult {
+      stdout: printed([
+        "before µC  after µC   change  call path",
+        "        -         5       +5  main > ble_sync",
+        "       10        35  -5..+25  main > radio_sync",
+        "        1         1        0  main",
+        "       30         -        ?  main > ble~ (unresolved at 4:32)",
+        "        0         0        0  (idle)",
+        "       41        41        0  (total)",
+      ]),
+      stderr: `wakeups: a:4:32: warning: "ble~" could be "ble_sync" or "ble_scan", `
+        + "so each such bar is counted by itself\n",
+    }
+  })
+}
+
+test "--per means the deepest of the paths that are written alike" with scenarios {
+  drawn = printed([
+    "slice: 1 ms",
+    "mA |      7      |      1      |      3      |",
+    "   [a > b       ][a                         ]",
+    "                               [b           ]",
+  ])
+  with_tool(() => {
+    expect run_command("rank --per 'a > b' -", input: drawn) == CommandResult {
+      stdout: printed([
+        "Average over 1 call",
+        "own µC/call   share  with callees  calls  routine",
+        "      3.000  100.0%         3.000      1  b",
+        "      3.000  100.0%                       (total)",
+      ]),
+    }
+  })
+}
+
+test "an average that rises from zero is over any limit in percent" with scenarios {
+  first = printed(["slice: 1 ms", "uA |      0      |      0      |", "   [rtc         ]"])
+  second =
+    printed(["slice: 1 ms", "uA |      1      |      0      |      0      |", "   [rtc         ]"])
+  with_tool(() => {
+    expect run_compare("--average --limit 500%", first, second) == CommandResult {
+      exit_code: 4,
+      stdout: printed([
+        "Average over 2 ms and 3 ms",
+        "before µA  after µA  change  call path",
+        "    0.000     0.333  +0.333  rtc",
+        "    0.000     0.000   0.000  (idle)",
+        "    0.000     0.333  +0.333  (total)",
+      ]),
+      stderr: "wakeups: the total rose by more than the limit of 500%\n",
+    }
+  })
+}
+
+test "a label that starts with # only gets a name if it's numbered, in the legend" with scenarios {
+  drawn = printed([
+    "#1 = gps_fix",
+    "slice: 1 ms",
+    "mA |      1      |      2      |      3      |      4      |",
+    "   [#1          ][#2          ][#hr         ][d(x = 0)    ]",
+    "legend:",
+    "  #2 = ble_sync",
+    "  #2 = ble_scan",
+    "  #hr = heart_rate",
+    "  d(x = 0) = draw(int x = 0)",
+  ])
+  with_tool(() => {
+    expect run_command("rank -", input: drawn) == CommandResult {
+      stdout: printed([
+        "own µC   share  with callees  calls  routine",
+        "     4   40.0%             4      1  draw(int x = 0)",
+        "     3   30.0%             3      1  #hr",
+        "     2   20.0%             2      1  #2 (unresolved at 4:18)",
+        "     1   10.0%             1      1  #1",
+        "     0    0.0%                       (idle)",
+        "    10  100.0%                       (total)",
+      ]),
+      stderr: `wakeups: standard input:4:18: warning: "#2" could be "ble_sync" or "ble_scan", `
+        + "so each such bar is counted by itself\n",
+    }
+  })
+}
+
+test "a rename with an invisible character exits with 2" with scenarios {
+  drawn =
+    printed(["slice: 1 ms", "mA |      1      |      9      |", "   [tick        ][draw        ]"])
+  with_tool(() => {
+    expect run_compare("--rename 'tick = \u{200b}on_tick'", drawn, drawn) == CommandResult {
+      exit_code: 2,
+      stderr: "wakeups: --rename: a name can't hold an invisible character\n",
+    }
+  })
+}

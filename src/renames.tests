@@ -24,6 +24,10 @@ test "a name can't be empty, or hold a control character even at its end" {
   ) fails :control_character
 }
 
+test "a control character is reported before an invisible one, whichever comes first" {
+  expect Rename.read(each("a\u{200b} = b\t", "a\t = b\u{200b}")) fails :control_character
+}
+
 test "a name can't be renamed twice, even in the same way" {
   expect read(["a = b", "c = d", each("a = b", " a  = e")]) fails :repeated("a")
 }
