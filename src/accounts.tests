@@ -1,4 +1,4 @@
-import ./calls { Place }
+import ./lines { Place }
 
 test "calls of one routine share an account, and unresolved ones never do" {
   unresolved: Routine = :unresolved("b~", Place { line: 3, column: 4 })

@@ -1,7 +1,5 @@
 // Rebuilds who called whom from where the bars are drawn.
-
-// A position in the input. Both numbers count from 1, and columns are as wide as on a screen.
-pub data Place { line: Int, column: Int }
+import ./lines { Place }
 
 // A bar is active in the slices start..end. The top row has depth 0.
 pub data Bar { label: Text, place: Place, depth: Size, start: Size, end: Size } where start < end

@@ -6,10 +6,11 @@ import ./calls { Bar, CallTree, Misfit }
 import ./clips
 import ./fences
 import ./legend { Legend }
+import ./lines { Line, Rejected, Warning }
 import ./lists
 import ./renames { Renames }
-import ./routines { Naming, Routine, Warning }
-import ./rows { CurrentRow, Line, Rejected }
+import ./routines { Naming, Routine }
+import ./rows { CurrentRow }
 import ./units { Charge }
 
 pub data Chart {

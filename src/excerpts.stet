@@ -2,10 +2,11 @@
 part proofs/excerpts
 
 import ./accounts { call_path, named_path }
-import ./calls { Bar, CallTree, Place }
+import ./calls { Bar, CallTree }
 import ./chart { Chart }
 import ./doubts { is_doubtful, is_possible, may_be, may_be_path }
 import ./ledger
+import ./lines { Place }
 import ./routines { Naming, Routine }
 import ./units { Charge }
 

@@ -1,6 +1,6 @@
 // Finds Markdown's code blocks of backticks.
 import unicode
-import ./rows { Line }
+import ./lines { Line }
 
 const least_ticks = 3
 

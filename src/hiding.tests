@@ -1,8 +1,8 @@
 // Puts characters that can't be seen in each place of a chart, and checks that none hides anything.
 import unicode
-import ./calls { Place }
 import ./chart
 import ./drawing { Plan, Style, play }
+import ./lines { Place }
 import ./plain_reader { invisible_chars, is_refused }
 import ./renames { Rename }
 

@@ -2,11 +2,11 @@
 import cli
 import io
 import ./averages { Basis }
-import ./calls { Place }
 import ./chart { Chart }
 import ./comparison { Divisors }
 import ./excerpts { CallPath }
 import ./limits { Limit }
+import ./lines { Place }
 import ./ranking
 import ./renames { Renames }
 import ./report

@@ -1,7 +1,6 @@
 // Clips the names of known routines in generated ways, and checks that no bar is given to another.
-import ./calls { Place }
 import ./chart { Chart }
-import ./rows { Rejected }
+import ./lines { Place, Rejected }
 
 // With so few syllables, a label often fits several names.
 table Syllable | text: Str {

@@ -1,8 +1,7 @@
 // Draws a wrong bar in a generated chart, and checks that the chart is rejected at that bar.
-import ./calls { Place }
 import ./chart
 import ./drawing { Plan, Run, Stroke, play }
-import ./rows { Rejected }
+import ./lines { Place, Rejected }
 
 fn rejection(text: Str) -> Rejected? {
   _ = chart.read(text) catch e { return e }

@@ -1,22 +1,20 @@
 // Reads the values of --rename, and says what each name becomes.
 import unicode
+import ./characters { Unprintable, unprintable_kind }
 import ./routines { Routine }
-import ./rows { is_printable }
 
 pub data Rename { old_name: Text, new_name: Text }
 
 // Why the values can't be used. Each text is a value, or for `repeated` a name.
 pub type Refusal =
-  | control_character
-  | invisible_character
+  | unprintable(Unprintable)
   | no_single_separator(Text)
   | empty_name(Text)
   | repeated(Text)
 
 pub fn Refusal.message(self) -> Text {
   match self {
-    :control_character => "a name can't hold a control character"
-    :invisible_character => "a name can't hold an invisible character"
+    :unprintable(kind) => "a name can't hold {kind.description}"
     :no_single_separator(value) => "\"{value}\" needs exactly one \" = \", with its spaces"
     :empty_name(value) => "\"{value}\" needs a name on each side of the ="
     :repeated(name) => "\"{name}\" is renamed twice"
@@ -27,8 +25,10 @@ const separator: Str = " = "
 
 // Reads "OLD = NEW".
 pub fn Rename.read(value: Str) -> Rename {
-  if value.chars.any(c => c.is_unsafe_to_print()) { fail Refusal.control_character }
-  if not value.chars.all(is_printable) { fail Refusal.invisible_character }
+  for kind in Unprintable.all {
+    if value.chars.any(c => unprintable_kind(c) == kind) { fail Refusal.unprintable(kind) }
+  }
+
   (left, some(right)) = value.cut_text(separator) else fail Refusal.no_single_separator(value)
 
   // A second separator may share a space with the first, as in "a = = b".

@@ -19,13 +19,13 @@ test "a value needs exactly one separator" {
 test "a name can't be empty, or hold a control character even at its end" {
   expect Rename.read(each(" = ", "a = ", " = b", "a =    ", "   = b")) fails :empty_name(_)
   c = each("\t", "\n", "\u{1b}", "\u{7f}", "\u{85}", "\u{202e}")
-  expect Rename.read(
-    each("{c}a = b", "a{c}a = b", "a = b{c}b", "a = b{c}")
-  ) fails :control_character
+  expect Rename.read(each("{c}a = b", "a{c}a = b", "a = b{c}b", "a = b{c}")) fails :unprintable(
+    :control
+  )
 }
 
 test "a control character is reported before an invisible one, whichever comes first" {
-  expect Rename.read(each("a\u{200b} = b\t", "a\t = b\u{200b}")) fails :control_character
+  expect Rename.read(each("a\u{200b} = b\t", "a\t = b\u{200b}")) fails :unprintable(:control)
 }
 
 test "a name can't be renamed twice, even in the same way" {

@@ -1,6 +1,7 @@
 // Names the routine behind each bar of a chart.
-import ./calls { Bar, Call, Place }
+import ./calls { Bar, Call }
 import ./legend { Legend, Meaning }
+import ./lines { Place, Warning }
 import ./name_index { NameIndex }
 
 // An unresolved routine is known only by its label and where that's drawn.
@@ -13,10 +14,8 @@ pub fn Routine.title(self) -> Text {
   }
 }
 
-// For a label that couldn't be expanded, `place` is its first bar.
-pub data Warning { place: Place, message: Text }
-
-// `routines` has one for each call.
+// `routines` has one for each call. A label that couldn't be expanded has one warning, at its first
+// bar.
 pub data Naming { routines: List<Routine>, warnings: List<Warning> }
 
 pub fn identify(calls: [Call], legend: Legend) -> Naming {
