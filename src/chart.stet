@@ -4,13 +4,13 @@ part proofs/chart
 import unicode
 import ./calls { Bar, CallTree, Misfit }
 import ./clips
-import ./fences
+import ./fences { find_chart }
 import ./legend { Legend }
 import ./lines { Line, Rejected, Warning }
 import ./lists
 import ./renames { Renames }
 import ./routines { Naming, Routine }
-import ./rows { CurrentRow }
+import ./rows { CurrentRow, is_current_row }
 import ./units { Charge }
 
 pub data Chart {
@@ -125,28 +125,6 @@ spec fn are_charges(charges: [Charge], currents: CurrentRow, nanoseconds: Int) -
     and every slice, charge in charges { charge == currents.nanoamperes[slice] * nanoseconds }
 }
 
-// The chart's lines, and the rest of a bug report.
-data Page { lines: List<Line>, outside: List<Line> = [] }
-
-// If the current row is in a Markdown code block, the text is a bug report and that block is the
-// chart. Otherwise all of the text is.
-fn find_chart(text: Str) -> Page {
-  var lines = List<Line>()
-  for index, line in text.lines() { lines.push(Line { number: index + 1, text: line }) }
-
-  at = lines.find_where(line => is_current_row(line.text)) else return Page { lines }
-  if lines[at + 1..].first_where(line => is_current_row(line.text)) is some(second) {
-    fail second.rejected("a chart can only have one current row")
-  }
-
-  start = fences.find_unclosed(lines[..at]) else return Page { lines }
-  (opening, inside) = (lines[start], lines[start + 1..])
-  size = inside.find_where(line => fences.closes(line, opening))
-    else fail opening.rejected("this code block isn't closed")
-
-  Page { lines: inside[..size], outside: lines[..start] + inside[size + 1..] }
-}
-
 // If these were ignored like other text, their charges would go to the wrong routines.
 fn reject_strays(outside: [Line], currents: CurrentRow) {
   claim succeeds == every line in outside { not is_stray(line, currents) }
@@ -202,10 +180,6 @@ fn Draft.add(edit self, line: Line) {
 
 const unknown_line: Str =
   `expected a row such as "mA | 12 |" or "[name]", "slice:", "legend:" or "#"`
-
-fn is_current_row(text: Str) -> Bool {
-  text.cut('|') is (unit, some(_)) and units.current_places(unicode.trim(unit)) is not none
-}
 
 // Says whether a line is like "#1 = ble_sync".
 fn has_numbered_label(entry: Str) -> Bool {

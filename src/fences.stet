@@ -1,11 +1,34 @@
-// Finds Markdown's code blocks of backticks.
+// Finds the chart in a bug report, by the fences of backticks around Markdown's code blocks.
 import unicode
 import ./lines { Line }
+import ./rows { is_current_row }
+
+// The chart's lines, and the rest of a bug report.
+pub data Page { lines: List<Line>, outside: List<Line> = [] }
+
+// If the current row is in a Markdown code block, the text is a bug report and that block is the
+// chart. Otherwise all of the text is.
+pub fn find_chart(text: Str) -> Page {
+  var lines = List<Line>()
+  for index, line in text.lines() { lines.push(Line { number: index + 1, text: line }) }
+
+  at = lines.find_where(line => is_current_row(line.text)) else return Page { lines }
+  if lines[at + 1..].first_where(line => is_current_row(line.text)) is some(second) {
+    fail second.rejected("a chart can only have one current row")
+  }
+
+  start = find_unclosed(lines[..at]) else return Page { lines }
+  (opening, inside) = (lines[start], lines[start + 1..])
+  size = inside.find_where(line => closes(line, opening))
+    else fail opening.rejected("this code block isn't closed")
+
+  Page { lines: inside[..size], outside: lines[..start] + inside[size + 1..] }
+}
 
 const least_ticks = 3
 
 // Returns the position of the fence that opens a block which is still open after these lines.
-pub fn find_unclosed(lines: [Line]) -> Size? {
+fn find_unclosed(lines: [Line]) -> Size? {
   var open: Size? = none
   for at, line in lines {
     if open is some(opening) {
@@ -19,7 +42,7 @@ pub fn find_unclosed(lines: [Line]) -> Size? {
 }
 
 // A shorter fence, or one with text beside it, is part of what the block holds.
-pub fn closes(line: Line, opening: Line) -> Bool {
+fn closes(line: Line, opening: Line) -> Bool {
   content = unicode.trim(line.text)
   content.size >= least_ticks
     and content.bytes.all(byte => byte == '`')

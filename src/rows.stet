@@ -1,4 +1,5 @@
 // Reads the two kinds of row that are drawn: the currents, and the bars that line up beneath them.
+import unicode
 import ./calls { Bar }
 import ./lines { Line, Piece, Rejected }
 import ./units
@@ -14,6 +15,11 @@ pub type CurrentRow {
   claim every j in 0..@pipes.size {
     every i in 0..j { @pipes[i] < @pipes[j] }
   }
+
+// Says whether a line is meant as the current row, however damaged the rest of it is.
+pub fn is_current_row(text: Str) -> Bool {
+  text.cut('|') is (unit, some(_)) and units.current_places(unicode.trim(unit)) is not none
+}
 
 // Reads a row such as "mA | 0.4 | 12 |".
 pub fn CurrentRow.read(line: Line) -> CurrentRow {
