@@ -3,11 +3,10 @@ part proofs/chart
 
 import unicode
 import ./calls { Bar, CallTree, Misfit }
-import ./clips
+import ./entries { Entry }
 import ./fences { find_chart }
 import ./legend { Legend }
 import ./lines { Line, Rejected, Warning }
-import ./lists
 import ./renames { Renames }
 import ./routines { Naming, Routine }
 import ./rows { CurrentRow, is_current_row }
@@ -158,7 +157,7 @@ fn Draft.add(edit self, line: Line) {
   if content.is_empty() { return }
 
   // The chart's own lines are looked for first, so that the legend can never swallow one.
-  if content.starts_with("#") and not (@is_in_legend and has_numbered_label(content)) {
+  if @is_comment(content) {
     @skip_comment(line)
   } else if content.starts_with("[") {
     @add_bars(line)
@@ -172,7 +171,8 @@ fn Draft.add(edit self, line: Line) {
   } else if content == "legend:" {
     @is_in_legend = true
   } else if @is_in_legend {
-    @add_to_legend(line, content)
+    entry = Entry.read(line)
+    @legend.add(entry.label, entry.name)
   } else {
     fail line.rejected(unknown_line)
   }
@@ -181,11 +181,8 @@ fn Draft.add(edit self, line: Line) {
 const unknown_line: Str =
   `expected a row such as "mA | 12 |" or "[name]", "slice:", "legend:" or "#"`
 
-// Says whether a line is like "#1 = ble_sync".
-fn has_numbered_label(entry: Str) -> Bool {
-  lists.cut_entry(entry) is (label, some(_))
-    and unicode.trim(label).strip_prefix("#") is some(number)
-    and units.is_digits(number)
+fn Draft.is_comment(self, content: Str) -> Bool {
+  if @is_in_legend { entries.is_comment(content) } else { content.starts_with("#") }
 }
 
 fn Draft.skip_comment(edit self, line: Line) {
@@ -199,43 +196,6 @@ fn Draft.skip_comment(edit self, line: Line) {
     message = "this line is a comment, so its bars are skipped"
     @skipped.push(Warning { place: line.start(), message })
   }
-}
-
-// Reads "full_name" or "label = full_name".
-fn Draft.add_to_legend(edit self, line: Line, entry: Str) {
-  line.check_printable()
-  (first, second) = lists.cut_entry(entry)
-
-  // If a damaged row were taken for a name, its bars' charges would go to their callers.
-  if entry.cut('[').0.has(']') {
-    fail line.rejected("this looks like a row of bars, but its first ] has no [")
-  }
-
-  if first.replace("[]", "").has('[') {
-    fail line.rejected(`this looks like a row of bars. If it's a name, write "label = name"`)
-  }
-
-  if entry.starts_with("= ") or entry.ends_with(" =") {
-    fail line.rejected("expected a label before the = and a full name after it")
-  }
-
-  name = unicode.trim(second else first)
-  if clips.is_clipped(name) {
-    fail line.rejected("the legend's \"{name}\" is itself clipped")
-  }
-
-  key: Str? = if second is none { none } else { unicode.trim(first) }
-  if lists.is_list(name) or (key is some(label) and not lists.is_one_label(label, name)) {
-    fail line.rejected(
-      `put each of the legend's names on its own line, as "name" or "label = name"`
-    )
-  }
-
-  if key is none and lists.is_several_words(name) {
-    fail line.rejected(`this could be several names. If it's one, write "label = name"`)
-  }
-
-  @legend.add(key, name)
 }
 
 fn Draft.set_slice(edit self, line: Line, time: Str) {
