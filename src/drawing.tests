@@ -8,7 +8,7 @@ pub table Label | text: Str  | routine: Str | width: Int {
   alpha         | "alpha"    | "alpha"      | 5
   clipped       | "al…"      | "alpha"      | 3
   beta          | "beta"     | "beta"       | 4
-  key           | "k"        | "beta"       | 1
+  defined       | "k"        | "beta"       | 1
   ambiguous     | "b~"       | ""           | 2
   unlisted      | "z.."      | ""           | 3
   wide          | "同 步"    | "同 步"      | 5

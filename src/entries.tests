@@ -3,15 +3,18 @@ import ./chart
 import ./merging { Mark, clip }
 
 // The legend's names, and each label with its meanings.
-data Entries { names: List<Text> = [], keys: List<(Text, List<Text>)> = [] }
+data Entries { names: List<Text> = [], definitions: List<(Text, List<Text>)> = [] }
 
 fn read_line(line: Str) -> Entries {
   legend = chart.read("slice: 1 s\nA|1|\nlegend:\n  {line}").legend
-  Entries { names: legend.names.keys(), keys: legend.keys.map((key, given) => (key, given.keys())) }
+  Entries {
+    names: legend.names.keys(),
+    definitions: legend.definitions.map((label, given) => (label, given.keys())),
+  }
 }
 
 fn labeled(label: Text, name: Text) -> Entries {
-  Entries { names: [name], keys: [(label, [name])] }
+  Entries { names: [name], definitions: [(label, [name])] }
 }
 
 table Stem | text: Str {
@@ -53,11 +56,11 @@ fn Name.spell(self) -> Text {
 }
 
 test "a name or a label is read whole, whatever its brackets hold" (first: Name, second: Name) {
-  (label, name) = (first.spell(), second.spell())
+  name = second.spell()
   expect read_line(name) == Entries { names: [name] }
-  for key in [label, Text(first.stem.text)] {
+  for label in [first.spell(), Text(first.stem.text)] {
     for meaning in [name, Text(second.stem.text)] {
-      expect read_line("{key} = {meaning}") == labeled(key, meaning)
+      expect read_line("{label} = {meaning}") == labeled(label, meaning)
     }
   }
 }

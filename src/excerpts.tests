@@ -77,13 +77,13 @@ fn draw(stacks: Stacks) -> Chart {
   for depth in 0..3 {
     rows.add("  ")
     for slice, stack in stacks {
-      key = "k{depth}{slice}"
+      short = "k{depth}{slice}"
       match stack.get(depth) {
         none => rows.add(" ".repeat(7))
         some(:in_full(name)) if name != :longer => rows.add("[{name.text.pad_end(5)}]")
         some(label) => {
-          rows.add("[{key}  ]")
-          for name in label.meanings() { legend.add("\n{key} = {name}") }
+          rows.add("[{short}  ]")
+          for name in label.meanings() { legend.add("\n{short} = {name}") }
         }
       }
     }

@@ -7,51 +7,52 @@ pub type Meaning = certain(Text) | ambiguous(List<Text>) | unlisted
 
 pub type Legend {
   pub readonly names: Set<Text> = Set(),
-  pub readonly keys: Map<Text, Set<Text>> = Map(),  // from lines such as "hr = heart_rate"
+  pub readonly definitions: Map<Text, Set<Text>> = Map(),  // from lines such as "hr = heart_rate"
 }
 
 pub fn Legend.new() -> Legend { Legend {} }
 
-pub fn Legend.add(edit self, key: Str?, name: Str) {
+pub fn Legend.add(edit self, label: Str?, name: Str) {
   // Nothing is forgotten, since a name that's lost could make an ambiguous label look certain.
   claim every other: Text {
     @names.has(other) == (other == name or (old @names).has(other))
   }
 
-  claim every label: Text {
+  claim every defined: Text {
     every other: Text {
-      @says(label, other) == ((key == label and other == name) or (old self).says(label, other))
+      @says(defined, other)
+        == ((label == defined and other == name) or (old self).says(defined, other))
     }
   }
 
   @names.add(name)
-  if key is some(label) { @keys.get_or_insert(label, Set()).add(name) }
+  if label is some(defined) { @definitions.get_or_insert(defined, Set()).add(name) }
 }
 
 // Says whether the legend has the line "label = name".
 pub spec fn Legend.says(self, label: Text, name: Text) -> Bool {
-  @keys.get(label) is some(given) and given.has(name)
+  @definitions.get(label) is some(given) and given.has(name)
 }
 
-// `known` has the legend's names, and the labels of the chart's bars apart from the legend's keys.
+// `known` has the legend's names, and the labels of the chart's bars that have no = line.
 // Those may show a routine that the legend lacks. No label is expanded to that routine, but one
 // that fits it is ambiguous.
 pub fn Legend.meaning(self, label: Str, known: NameIndex) -> Meaning {
   proved require every name in @names { known.names.has(name) }
 
   // A full name stands for itself, unless it could also be another known name, clipped.
-  claim if not @keys.has(label) and not is_clipped(label) {
+  claim if not @definitions.has(label) and not is_clipped(label) {
     (if result is :certain(name) { name == label })
       and (result is :certain(_)) == has_no_rival(label, label, @names, known.names)
   }
 
   // A key means what the legend says, unless it says two things.
-  claim if @keys.get(label) is some(given) {
+  claim if @definitions.get(label) is some(given) {
     (result is :certain(_)) == (given.size == 1) and if result is :certain(name) { given.has(name) }
   }
 
   // A clipped label is expanded just when it fits a name in the legend, and no other known name.
-  claim if not @keys.has(label) and is_clipped(label) {
+  claim if not @definitions.has(label) and is_clipped(label) {
     if result is :certain(name) {
       @names.has(name) and is_only_fit(label, name, @names, known.names)
     } else {
@@ -61,7 +62,7 @@ pub fn Legend.meaning(self, label: Str, known: NameIndex) -> Meaning {
 
   claim if result is :certain(name) { @leaves_no_doubt(label, name, known.names) }
 
-  if @keys.get(label) is some(given) {
+  if @definitions.get(label) is some(given) {
     names = given.keys()
     return if names.size == 1 { :certain(names[0]) } else { :ambiguous(names) }
   }
@@ -132,13 +133,13 @@ pub fn Legend.meaning(self, label: Str, known: NameIndex) -> Meaning {
 
 // Says whether an unresolved bar with this label may have this name.
 pub spec fn Legend.allows(self, label: Text, name: Text) -> Bool {
-  if @keys.has(label) { @says(label, name) } else { could_be(label, name) }
+  if @definitions.has(label) { @says(label, name) } else { could_be(label, name) }
 }
 
 pub fn Legend.may_mean_any(self, label: Str, names: [Text]) -> Bool {
   claim result == any name in names { @allows(label, name) }
 
-  if @keys.get(label) is some(given) { return names.any(name => given.has(name)) }
+  if @definitions.get(label) is some(given) { return names.any(name => given.has(name)) }
   clip = Clip.read(label) else {
     prove every name in names { could_be(label, name) == (name == label) } by {
       clips.unmarked_is_itself(label, name)
@@ -154,7 +155,7 @@ pub fn Legend.may_mean_any(self, label: Str, names: [Text]) -> Bool {
 pub fn Legend.choices(self, label: Str, known: NameIndex) -> List<Text> {
   claim every name in known.names { result.has(name) == @allows(label, name) }
 
-  if @keys.get(label) is some(given) { return given.keys() }
+  if @definitions.get(label) is some(given) { return given.keys() }
   clip = Clip.read(label) else {
     prove every name in known.names { could_be(label, name) == (name == label) } by {
       clips.unmarked_is_itself(label, name)
@@ -176,13 +177,13 @@ fn fits(label: Str, name: Str) -> Bool {
 
 // Says whether a bar with this label can only be the routine `name`, in a chart with these labels.
 pub spec fn Legend.leaves_no_doubt(self, label: Str, name: Text, labels: [Text]) -> Bool {
-  if @keys.get(label) is some(given) { return given.has(name) and given.size == 1 }
+  if @definitions.get(label) is some(given) { return given.has(name) and given.size == 1 }
   if any other in @names { other != name and could_be(label, other) } { return false }
   is_possible = if is_clipped(label) { could_be(label, name) } else { name == label }
 
   // Any other bar that shows all that this label does, and perhaps more, can be the same routine.
   is_possible and every other in labels {
-    if could_be(label, other) and not @keys.has(other) {
+    if could_be(label, other) and not @definitions.has(other) {
       other == name or (is_clipped(other) and could_be(other, name))
     }
   }

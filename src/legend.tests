@@ -38,7 +38,7 @@ test "only the legend expands a name" {
   expect sample().meaning_among("gps~", ["gps_fix"]) == :unlisted
 }
 
-test "a key settles a clipped name, unless it's given two meanings" {
+test "an = line settles a clipped label, unless another gives it a second meaning" {
   var legend = sample()
   legend.add("ble_s~", "ble_scan")
   legend.add("ble_s~", "ble_scan")

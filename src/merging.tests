@@ -81,8 +81,8 @@ fn read_with(legend_lines: Str) -> Chart {
 }
 
 test "a name on its own line is read whole, with a label or without one" {
-  (ending, key) = (each(Ending.all).text, each("", "k = ", "k k  =  "))
-  routines = read_with("{key}ble{ending}\nbuzz{ending}\ngps").naming.routines
+  (ending, prefix) = (each(Ending.all).text, each("", "k = ", "k k  =  "))
+  routines = read_with("{prefix}ble{ending}\nbuzz{ending}\ngps").naming.routines
   expect routines[0] == :named("ble{ending}") and routines[1] is :unresolved(_, _)
 }
 

@@ -36,7 +36,8 @@ test "a bar is accepted just when one caller is above it in every slice" (
     (open, close) = (run.pipes[start] + inset, run.pipes[end] - inset)
     if close - open < 2 { continue }  // There's no room for the label.
 
-    text = run.chart_with(rows[..depth] + [[Stroke { label: :key, label_indent: 0, open, close }]])
+    text =
+      run.chart_with(rows[..depth] + [[Stroke { label: :defined, label_indent: 0, open, close }]])
     place = Place { line: run.style.line_of_row(depth), column: open }
     expect rejection(text)
       == misfit(run, depth, start, end).map(message => Rejected { place, message })
@@ -52,7 +53,7 @@ test "a [ that's moved off its boundary is rejected" (plan: Plan, pick: u8, shif
     if run.pipes.has(open) or run.pipes.has(open - 1) { continue }
 
     var rows = run.rows()
-    rows[depth][at] = Stroke { label: :key, label_indent: 0, open, close: row[at].close }
+    rows[depth][at] = Stroke { label: :defined, label_indent: 0, open, close: row[at].close }
     expect rejection(run.chart_with(rows)) == Rejected {
       place: Place { line: run.style.line_of_row(depth), column: open },
       message: "this [ has to be beneath a | of the current row, or just after one",
@@ -69,7 +70,7 @@ test "a ] that's moved off its boundary is rejected" (plan: Plan, pick: u8, shif
     if run.pipes.has(close) or run.pipes.has(close + 1) { continue }
 
     var rows = run.rows()
-    rows[depth][at] = Stroke { label: :key, label_indent: 0, open: row[at].open, close }
+    rows[depth][at] = Stroke { label: :defined, label_indent: 0, open: row[at].open, close }
     expect rejection(run.chart_with(rows)) == Rejected {
       place: Place { line: run.style.line_of_row(depth), column: close },
       message: "this ] has to be beneath a | of the current row, or just before one",

@@ -72,15 +72,16 @@ fn routine_of(bar: Bar, meaning: Meaning) -> Routine {
 fn known_names(calls: [Call], legend: Legend) -> NameIndex {
   claim every name in legend.names { result.names.has(name) }
   claim every call in calls {
-    if not legend.keys.has(call.bar.label) { result.names.has(call.bar.label) }
+    if not legend.definitions.has(call.bar.label) { result.names.has(call.bar.label) }
   }
 
   claim every name in result.names {
     legend.names.has(name)
-      or (not legend.keys.has(name) and any call in calls { call.bar.label == name })
+      or (not legend.definitions.has(name) and any call in calls { call.bar.label == name })
   }
 
-  drawn = Set.of(calls.map(call => call.bar.label)).filter(label => not legend.keys.has(label))
+  drawn =
+    Set.of(calls.map(call => call.bar.label)).filter(label => not legend.definitions.has(label))
   NameIndex(legend.names.union(drawn).keys(), drawn.keys())
 }
 

@@ -24,7 +24,7 @@ test "each bar with a doubtful label is unresolved, and the label gets one warni
   ]
 }
 
-test "a name that's drawn in full is a rival, and a key isn't" {
+test "a name that's drawn in full is a rival, and a label with an = line isn't" {
   expect name_row(["b~", "buzz"], "ble").routines[0] is :unresolved(_, _)
   expect name_row(["b~", "bz"], "ble\nbz = haptic").routines[0] == :named("ble")
 }
