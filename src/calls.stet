@@ -43,6 +43,17 @@ pub type CallTree { pub readonly calls: List<Call> }
 
 pub fn CallTree.new() -> CallTree { CallTree { calls: [] } }
 
+// Returns a call and then its callers, up to the top row.
+pub fn CallTree.stack(self, call: Size) -> List<Size> {
+  var stack = List<Size>(), next: Size? = call
+  while next is some(at) {
+    stack.push(at)
+    next = @calls[at].caller
+  }
+
+  stack
+}
+
 // Adds the next bar in reading order.
 pub fn CallTree.add(edit self, take bar: Bar) {
   require if @calls.last() is some(last) { last.bar.precedes(bar) }

@@ -6,6 +6,7 @@ import ./accounts {
   Account, Accounts, account_path, call_path, calls_in, is_filed, is_grouped, is_same_path,
   shares_path,
 }
+import ./call_paths
 import ./chart { Chart }
 import ./doubts { doubtful_charge, is_possible, path_charge }
 import ./ledger { idle_charge, own_charge }
@@ -325,5 +326,5 @@ pub fn Comparison.path(self, row: Row, callers: [Text]) -> Text {
 
   titles.append(callers.reversed())
   titles.reverse()
-  titles.join(" > ")
+  call_paths.write(titles)
 }

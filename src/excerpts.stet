@@ -2,6 +2,7 @@
 part proofs/excerpts
 
 import ./accounts { call_path, named_path }
+import ./call_paths { CallPath, WantedName }
 import ./calls { Bar, CallTree }
 import ./chart { Chart }
 import ./doubts { is_doubtful, is_possible, may_be, may_be_path }
@@ -9,110 +10,6 @@ import ./ledger
 import ./lines { Place }
 import ./routines { Naming, Routine }
 import ./units { Charge }
-
-// Full names, from the top row down.
-pub type CallPath = List<Text> where it.size > 0
-
-// A C++ name may itself hold " > ", so the chart's own paths say where the text is split.
-pub fn read_path(text: Str, chart: Chart) -> CallPath {
-  written = " > {text}"
-  last_resolved_path(written, chart)
-    else first_possible_path(written, chart)
-    else text.split_text(" > ").map(name => Text(name))
-}
-
-// Here and below, `written` is a path with " > " before each of its names.
-fn last_resolved_path(written: Str, chart: Chart) -> List<Text>? {
-  // For each call whose path the text begins with, this has where that path ends.
-  var ends = List<Size?>()
-  for at, call in chart.tree.calls {
-    start: Size? = if call.caller is some(caller) { ends[caller] } else { 0 }
-    if start is some(used)
-        and chart.naming.routines[at] is :named(name)
-        and written[used..].starts_with(" > {name}") {
-      ends.push(used + " > ".size + name.size)
-    } else {
-      ends.push(none)
-    }
-  }
-
-  var names = List<Text>(), next: Size? = ends.find_last_where(end => end == written.size)
-  if next is none { return none }
-  while next is some(call) {
-    names.push(chart.naming.routines[call].title())
-    next = chart.tree.calls[call].caller
-  }
-
-  names.reversed()
-}
-
-// Finds the first call whose path may be written this way, and the names that it would then have.
-fn first_possible_path(written: Str, chart: Chart) -> List<Text>? {
-  candidates = candidates_in(written, chart)
-
-  // For each call, this maps each offset where its name may end to that of the " > " before it.
-  var spans = List<Map<Size, Size>>()
-  for at, call in chart.tree.calls {
-    starts: List<Size> = if call.caller is some(caller) { spans[caller].keys() } else { [0] }
-    spans.push(Map())
-    for start in starts {
-      for candidate in candidates.get(start) else continue {
-        if candidate.may_be(chart, at) {
-          spans[at][start + " > ".size + candidate.name.size] = start
-        }
-      }
-    }
-
-    if spans[at].has(written.size) { return names_down_to(at, written, chart.tree, spans) }
-  }
-
-  none
-}
-
-// Follows the spans back from a call whose name ends the text.
-fn names_down_to(last: Size, written: Str, tree: CallTree, spans: [Map<Size, Size>]) -> List<Text> {
-  var names = List<Text>(), next: Size? = last, end = written.size
-  while next is some(call) {
-    start = spans[call][end]
-    names.push(written[start + " > ".size..end])
-    end = start
-    next = tree.calls[call].caller
-  }
-
-  names.reversed()
-}
-
-// A name that a path may hold, and those that are renamed to it.
-data Candidate { name: Text, old_names: List<Text> }
-
-fn Candidate.may_be(self, chart: Chart, call: Size) -> Bool {
-  match chart.naming.routines[call] {
-    :named(name) => name == @name
-    :unresolved(label, _) => chart.legend.may_mean_any(label, @old_names)
-  }
-}
-
-// Maps the offset of each " > " to the names that may follow it. Only one that the chart knows can
-// run past the next " > ", or else a bar labeled "ma~" could be all of "main > tick".
-fn candidates_in(written: Str, chart: Chart) -> Map<Size, List<Candidate>> {
-  var known = chart.legend.names.union(Set.of(chart.renames.new_names.values()))
-  for routine in chart.naming.routines {
-    if routine is :named(name) { known.add(name) }
-  }
-
-  known.retain(name => name.has('>') and written.contains(name))
-  var candidates = Map<Size, List<Candidate>>()
-  for start in 0..written.size {
-    if not written.bytes[start..].starts_with(" > ") { continue }
-    rest = written[start + " > ".size..]
-    var names = known.filter(name => rest.starts_with(name))
-    names.add(rest.cut_text(" > ").0)
-    candidates[start] =
-      names.map(name => Candidate { name, old_names: chart.renames.old_names(name) })
-  }
-
-  candidates
-}
 
 // Why a path's calls can't be counted. The place is that of the first call that may have the path.
 pub type Uncounted = doubtful(Place) | no_call
@@ -233,19 +130,19 @@ fn fits_of(chart: Chart, path: CallPath) -> List<Fit> {
   claim result.size == chart.tree.calls.size
   claim every call, fit in result { is_fit(chart, path, call, fit) }
 
-  old_names = path.map(name => chart.renames.old_names(name))
+  names = path.map(name => WantedName(name, chart.renames))
   var fits = List<Fit>()
   for at, call in chart.tree.calls {
     // Each fit follows from its caller's, which is all that the lemma below needs.
     invariant every done in 0..at { is_step(chart, path, fits, done) }
 
     above: Fit = if call.caller is some(caller) { fits[caller] } else { :certain }
-    if above is not :different and path.get(call.bar.depth) is some(wanted) {
-      fits.push(match chart.naming.routines[at] {
-        :named(name) if name == wanted => above
-        :unresolved(label, _) if chart.legend.may_mean_any(label, old_names[call.bar.depth]) =>
-          :possible
-        else => :different
+    if above is not :different and names.get(call.bar.depth) is some(wanted) {
+      routine = chart.naming.routines[at]
+      fits.push(match routine {
+        _ if not wanted.admits(routine, chart.legend) => :different
+        :named(_) => above
+        :unresolved(_, _) => :possible
       })
     } else {
       fits.push(above)

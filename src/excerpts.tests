@@ -1,3 +1,5 @@
+// Reads a PATH as --per does, and checks the excerpt or the refusal that it leads to.
+
 fn chart_of(rows: [Str]) -> Chart {
   chart.read("slice: 1 ns\nnA| 1    | 2    | 4    | 8    |\n" + rows.join("\n"))
 }
@@ -5,7 +7,7 @@ fn chart_of(rows: [Str]) -> Chart {
 // Lists the excerpt's calls, each with its depth, and then its charges.
 fn summary(path: Str, rows: [Str]) -> Text {
   whole = chart_of(rows)
-  cut = excerpt(whole, read_path(path, whole))
+  cut = excerpt(whole, call_paths.read(path, whole))
   var text = ""
   for at, call in cut.tree.calls {
     text.add("{call.bar.depth} {cut.naming.routines[at].title()}, ")
@@ -44,8 +46,8 @@ test "an unresolved bar that can't have the path doesn't stop the count" {
 
 test "a name in a path may hold the separator" {
   drawn = chart_of(["  [é > b][x > y][x    ]", "  [c    ]       [y    ]"])
-  expect read_path("é > b > c", drawn) == ["é > b", "c"]
-  expect read_path("x > y", drawn) == ["x", "y"]
+  expect call_paths.read("é > b > c", drawn) == ["é > b", "c"]
+  expect call_paths.read("x > y", drawn) == ["x", "y"]
 }
 
 // Paths of these can be written alike, and the last two share a space with a separator.
@@ -119,7 +121,7 @@ test "a path is denied only if no call may have it, whatever its names hold" (st
   names = Name.all.map(name => Text(name.text))
   pairs = names.flat_map(above => names.map(name => "{above} > {name}"))
   for text in names + pairs + calls.flat_map(((_, paths)) => paths) {
-    path = read_path(text, whole)
+    path = call_paths.read(text, whole)
     expect path.join(" > ") == text
     if calls.last_where(((_, paths)) => paths == [text]) is some((deepest, _)) {
       stack = stacks[(deepest.column - 3) / 7]

@@ -2,9 +2,10 @@
 import cli
 import io
 import ./averages { Basis }
+import ./call_paths { CallPath }
 import ./chart { Chart }
 import ./comparison { Divisors }
-import ./excerpts { CallPath }
+import ./excerpts
 import ./limits { Limit }
 import ./lines { Place }
 import ./ranking
@@ -94,7 +95,7 @@ fn rename(file: cli.FileOrDash, take whole: Chart, wanted: Renames) -> Chart {
 fn narrow(file: cli.FileOrDash, take whole: Chart, per: CallPath?) -> Chart {
   path = per else return whole
   excerpts.excerpt(whole, path) catch e {
-    quoted = "\"{path.join(" > ")}\""
+    quoted = "\"{call_paths.write(path)}\""
     fail Failure.rejected(match e {
       :no_call => "{locate(file, none)}: no call has the path {quoted}"
       :doubtful(place) =>
@@ -116,7 +117,7 @@ data Outcome { output: Text, exceeded: Limit? = none }
 
 fn rank(file: cli.FileOrDash, options: RankOptions) -> Outcome {
   whole = load(file)
-  path = options.per.map(per => excerpts.read_path(per.text(), whole))
+  path = options.per.map(per => call_paths.read(per.text(), whole))
   covered = narrow(file, whole, path)
   basis = basis_for(options.average, options.per)
   Outcome { output: report.ranking_table(ranking.rank(covered), basis, basis.divisor(covered)) }
@@ -136,7 +137,7 @@ fn compare(before: cli.FileOrDash, after: cli.FileOrDash, options: CompareOption
   as_drawn = load(before)
   whole_after = load(after)
   whole_before = rename(before, as_drawn, wanted)
-  path = options.per.map(per => excerpts.read_path(per.text(), whole_before))
+  path = options.per.map(per => call_paths.read(per.text(), whole_before))
   first = narrow(before, whole_before, path)
   second = narrow(after, whole_after, path)
   basis = basis_for(options.average, options.per)
