@@ -3,7 +3,6 @@ import big { Integer, Nat }
 import system
 import ./averages { Basis }
 import ./chart { Chart }
-import ./comparison { Divisors }
 import ./fractions { Fraction }
 import ./units
 
@@ -36,11 +35,11 @@ pub fn Limit.is_exceeded(self, before: Chart, after: Chart, basis: Basis) -> Boo
     if @is_percent {
       100 * rise > @amount.numerator.value() * was * second
     } else {
-      rise > @amount.numerator.value() * first * second * basis.scale
+      rise > @amount.numerator.value() * first * second * basis.scale()
     }
   }
 
-  divisors = Divisors { before: basis.divisor(before), after: basis.divisor(after) }
+  divisors = basis.divisors(before, after)
   (earlier, later) = (before.charges.sum(), after.charges.sum())
   change = divisors.change(earlier, later)
   if not @is_percent { return basis.change(change, divisors).is_above(@amount) }

@@ -2,9 +2,9 @@
 import cli
 import io
 import ./averages { Basis }
-import ./call_paths { CallPath }
+import ./call_paths
 import ./chart { Chart }
-import ./comparison { Divisors }
+import ./comparison
 import ./excerpts
 import ./limits { Limit }
 import ./lines { Place }
@@ -37,10 +37,6 @@ RankOptions is cli.Cli { per as "--per PATH" }
 
 CompareOptions is cli.Cli {
   per as "--per PATH", limit as "--limit AMOUNT", rename as "--rename 'OLD = NEW'"
-}
-
-fn basis_for(average: Bool, per: cli.AnyText?) -> Basis {
-  if per is not none { :per_call } else if average { :per_time } else { :whole }
 }
 
 // Each holds the message for the user.
@@ -91,9 +87,15 @@ fn rename(file: cli.FileOrDash, take whole: Chart, wanted: Renames) -> Chart {
   whole.renamed(wanted)
 }
 
-// Keeps what the report covers, which is the whole chart unless there's a path.
-fn narrow(file: cli.FileOrDash, take whole: Chart, per: CallPath?) -> Chart {
-  path = per else return whole
+// Turns --average and --per into the one choice that they make. The chart says how PATH is split.
+fn basis_for(average: Bool, per: cli.AnyText?, whole: Chart) -> Basis {
+  if per is some(path) { return :per_call(call_paths.read(path.text(), whole)) }
+  if average { :per_time } else { :whole }
+}
+
+// Keeps what the report covers, which is the whole chart unless the basis has a path.
+fn covered_part(file: cli.FileOrDash, take whole: Chart, basis: Basis) -> Chart {
+  :per_call(path) = basis else return whole
   excerpts.excerpt(whole, path) catch e {
     quoted = "\"{call_paths.write(path)}\""
     fail Failure.rejected(match e {
@@ -117,9 +119,8 @@ data Outcome { output: Text, exceeded: Limit? = none }
 
 fn rank(file: cli.FileOrDash, options: RankOptions) -> Outcome {
   whole = load(file)
-  path = options.per.map(per => call_paths.read(per.text(), whole))
-  covered = narrow(file, whole, path)
-  basis = basis_for(options.average, options.per)
+  basis = basis_for(options.average, options.per, whole)
+  covered = covered_part(file, whole, basis)
   Outcome { output: report.ranking_table(ranking.rank(covered), basis, basis.divisor(covered)) }
 }
 
@@ -137,18 +138,15 @@ fn compare(before: cli.FileOrDash, after: cli.FileOrDash, options: CompareOption
   as_drawn = load(before)
   whole_after = load(after)
   whole_before = rename(before, as_drawn, wanted)
-  path = options.per.map(per => call_paths.read(per.text(), whole_before))
-  first = narrow(before, whole_before, path)
-  second = narrow(after, whole_after, path)
-  basis = basis_for(options.average, options.per)
+  basis = basis_for(options.average, options.per, whole_before)
+  first = covered_part(before, whole_before, basis)
+  second = covered_part(after, whole_after, basis)
   if basis is :whole { warn_of_durations(first, second) }
 
-  divisors = Divisors { before: basis.divisor(first), after: basis.divisor(second) }
-  compared = comparison.compare(first, second, divisors)
-  callers: [Text] = if path is some(names) { names[..names.size - 1] } else { [] }
+  compared = comparison.compare(first, second, basis.divisors(first, second))
   is_over = options.limit is some(limit) and limit.is_exceeded(first, second, basis)
   Outcome {
-    output: report.comparison_table(compared, basis, callers),
+    output: report.comparison_table(compared, basis),
     exceeded: if is_over { options.limit } else { none },
   }
 }

@@ -3,7 +3,7 @@
 import ./averages { Basis }
 import ./chart
 import ./clips { Clip }
-import ./comparison { Divisors }
+import ./comparison
 import ./drawing { Few }
 import ./excerpts
 import ./merging { Mark, clip }
@@ -141,9 +141,8 @@ fn averaged(before: Str, after: Str, per: Name?) -> List<List<Text>> {
     if per is some(name) { excerpts.excerpt(whole, [name.text]) } else { whole }
   })
 
-  basis: Basis = if per is none { :per_time } else { :per_call }
-  divisors = Divisors { before: basis.divisor(charts[0]), after: basis.divisor(charts[1]) }
-  found = comparison.compare(charts[0], charts[1], divisors)
+  basis: Basis = if per is some(name) { :per_call([name.text]) } else { :per_time }
+  found = comparison.compare(charts[0], charts[1], basis.divisors(charts[0], charts[1]))
   copy cells(report.comparison_table(found, basis))[1..]
 }
 

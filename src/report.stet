@@ -9,7 +9,9 @@ import ./units { Charge, Divisor, format_charges }
 pub fn ranking_table(ranked: Ranking, basis: Basis = :whole, divisor: Divisor = 1) -> Text {
   own = format_column(ranked.rows.map(row => row.own) + [ranked.idle, ranked.total], basis, divisor)
   with_callees = format_column(ranked.rows.map(row => row.with_callees), basis, divisor)
-  var lines: List<List<Text>> = [["own {basis.unit}", "share", "with callees", "calls", "routine"]]
+  var lines: List<List<Text>> = [
+    ["own {basis.unit()}", "share", "with callees", "calls", "routine"],
+  ]
   for at, row in ranked.rows {
     lines.push([
       own[at],
@@ -21,7 +23,7 @@ pub fn ranking_table(ranked: Ranking, basis: Basis = :whole, divisor: Divisor = 
   }
 
   count = ranked.rows.size
-  if basis is not :per_call {
+  if basis is not :per_call(_) {
     lines.push([own[count], share(ranked.idle, ranked.total), "", "", "(idle)"])
   }
 
@@ -34,7 +36,7 @@ fn caption(basis: Basis, divisors: [Divisor]) -> Text {
   amounts = match basis {
     :whole => return ""
     :per_time => divisors.map(duration => units.format_time(duration))
-    :per_call => divisors.map(count => "{count} {if count == 1 { "call" } else { "calls" }}")
+    :per_call(_) => divisors.map(count => "{count} {if count == 1 { "call" } else { "calls" }}")
   }
 
   "Average over {amounts.join(" and ")}\n"
@@ -55,24 +57,23 @@ fn share(part: Charge, total: Charge) -> Text {
 expect share(1, 3) == "33.3%" and share(2, 3) == "66.7%" and share(0, 0) == "-"
 expect share(i128.max_value(), i128.max_value()) == "100.0%"
 
-// If excerpts were compared, `callers` are the names above their top rows.
-pub fn comparison_table(compared: Comparison, basis: Basis = :whole, callers: [Text] = []) -> Text {
+pub fn comparison_table(compared: Comparison, basis: Basis = :whole) -> Text {
   figures = format_figures(compared, basis)
   var lines: List<List<Text>> = [
-    ["before {basis.unit}", "after {basis.unit}", "change", "call path"],
+    ["before {basis.unit()}", "after {basis.unit()}", "change", "call path"],
   ]
   for at, row in compared.rows {
     lines.push([
       if row.first_before is not none { figures[at].before } else { "-" },
       if row.first_after is not none { figures[at].after } else { "-" },
       if row.is_comparable { figures[at].change } else { "?" },
-      compared.path(row, callers),
+      compared.path(row, basis.callers()),
     ])
   }
 
   idle = figures[compared.rows.size]
   total = figures[compared.rows.size + 1]
-  if basis is not :per_call { lines.push([idle.before, idle.after, idle.change, "(idle)"]) }
+  if basis is not :per_call(_) { lines.push([idle.before, idle.after, idle.change, "(idle)"]) }
   lines.push([total.before, total.after, total.change, "(total)"])
   caption(basis, [compared.divisors.before, compared.divisors.after])
     + unicode.format_table(lines, [:right, :right, :right])
