@@ -72,13 +72,27 @@ pub fn format_time(nanoseconds: i128) -> Text {
   if fraction.is_empty() { "{whole} ms" } else { "{whole}.{fraction} ms" }
 }
 
-// Writes each charge exactly, in microcoulombs, with the fewest decimal places that suit them all.
-pub fn format_charges(charges: [Charge]) -> List<Text> {
-  parts = charges.map(charge => split_at_point(charge, charge_places))
-  places = parts.map(((_, fraction)) => fraction.size).max() else 0
-  parts.map(((whole, fraction)) => {
-    if places == 0 { whole } else { "{whole}.{fraction.pad_end(places, '0')}" }
-  })
+// Returns the fewest decimal places that show all these charges exactly, in microcoulombs.
+pub fn places_for(charges: [Charge]) -> Size {
+  var places = 0, last_place = i128(Int(10).pow(charge_places))
+  for charge in charges {
+    while charge % last_place != 0 {
+      places += 1
+      last_place /= 10
+    }
+  }
+
+  places
+}
+
+// Writes a charge exactly, in microcoulombs, with at least this many decimal places.
+pub fn format_charge(charge: Charge, places: Size) -> Text {
+  (whole, fraction) = split_at_point(charge, charge_places)
+  if fraction.is_empty() and places == 0 {
+    whole
+  } else {
+    "{whole}.{fraction.pad_end(places, '0')}"
+  }
 }
 
 // Moves a number's point `places` to the left. Returns the whole part with its sign, and the

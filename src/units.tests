@@ -26,6 +26,11 @@ test "any kind of space may come before a time's unit" {
   expect read_time(each("2.5\u{a0}ms", "2.5\u{202f}ms")) == 2_500_000
 }
 
+fn format_charges(charges: [Charge]) -> List<Text> {
+  places = places_for(charges)
+  charges.map(charge => format_charge(charge, places))
+}
+
 test "charges are written with the same number of places" {
   expect format_charges([3_000_000_000_000, 0]) == ["3", "0"]
   expect format_charges([10_000_000_000_000, -250_000_000_000, 0]) == ["10.00", "-0.25", "0.00"]
