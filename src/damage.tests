@@ -1,10 +1,10 @@
 // Damages charts, and checks that each is read or rejected just as the plain reader says.
 import ./chart
 import ./comparison
-import ./drawing { Plan, play }
-import ./plain_reader { PlainBar, PlainChart }
 import ./ranking
 import ./report
+import ./testing/drawing { Plan, play }
+import ./testing/plain_reader { PlainBar, PlainChart }
 
 table Damage | text: Str {
   nothing    | ""

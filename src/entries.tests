@@ -1,6 +1,6 @@
 // Writes legends from known labels and names, and checks that each is read back as it was meant.
 import ./chart
-import ./merging { Mark, clip }
+import ./testing/clipping { Mark, clip }
 
 // The legend's names, and each label with its meanings.
 data Entries { names: List<Text> = [], definitions: List<(Text, List<Text>)> = [] }

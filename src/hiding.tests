@@ -1,10 +1,10 @@
 // Puts characters that can't be seen in each place of a chart, and checks that none hides anything.
 import unicode
 import ./chart
-import ./drawing { Plan, Style, play }
 import ./lines { Place }
-import ./plain_reader { invisible_chars, is_refused }
 import ./renames { Rename }
+import ./testing/drawing { Plan, Style, play }
+import ./testing/plain_reader { invisible_chars, is_refused }
 
 // What a report is made from, or where the chart was rejected.
 type Outcome = accepted(List<i128>, List<Text>) | rejected_at(Place?)

@@ -1,9 +1,9 @@
 // These tests run the real main on a simulated machine.
 import random
 import server/scenarios { CommandResult, run_command, start_command, write_file }
-import ./averaging { cover, pick_path }
-import ./drawing { Few, Label, Plan, Step, Style, play }
-import ./model { cells, figure }
+import ./testing/averaging { cover, pick_path }
+import ./testing/drawing { Few, Label, Plan, Step, Style, play }
+import ./testing/tables { cells, figure }
 
 const before: Str = embed "../examples/before.txt"
 const after: Str = embed "../examples/after.txt"

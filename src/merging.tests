@@ -1,6 +1,7 @@
 // Clips the names of known routines in generated ways, and checks that no bar is given to another.
 import ./chart { Chart }
 import ./lines { Place, Rejected }
+import ./testing/clipping { Mark, clip }
 
 // With so few syllables, a label often fits several names.
 table Syllable | text: Str {
@@ -12,29 +13,10 @@ table Syllable | text: Str {
   destructor   | "::~a"
 }
 
-pub table Mark | text: Str {
-  tilde        | "~"
-  ellipsis     | "…"
-  two_dots     | ".."
-  three_dots   | "..."
-}
-
 type Name = List<Syllable> where 1 <= it.size <= 4
 type Names = List<Name> where 1 <= it.size <= 5
 
 fn spell(name: Name) -> Text { name.map(syllable => syllable.text).join("") }
-
-// Cuts out each character whose bit is set in `cuts`, and puts a mark in each gap.
-pub fn clip(name: Str, cuts: Int, mark: Mark) -> Text {
-  var label = "", is_in_gap = false
-  for at, c in name.char_list() {
-    is_cut = (cuts >> at) % 2 == 1
-    if not is_cut { label.push_char(c) } else if not is_in_gap { label.add(mark.text) }
-    is_in_gap = is_cut
-  }
-
-  label
-}
 
 test "a bar is named for its own routine or for none, however it's clipped" (
   names: Names,

@@ -1,4 +1,4 @@
-import ./merging { Mark }
+import ./testing/clipping { Mark, clip }
 
 table Syllable | text: Str {
   a            | "a"
@@ -15,7 +15,7 @@ test "the index finds the names that fit, once each and in order, whichever labe
   mark: Mark,
 ) {
   names = spellings.map(name => name.map(syllable => syllable.text).join(""))
-  labels = names.flat_map(name => cuts.first_items(4).map(cut => merging.clip(name, cut, mark)))
+  labels = names.flat_map(name => cuts.first_items(4).map(cut => clip(name, cut, mark)))
   index = NameIndex(names, labels[..labels.size / 2])
   for label in labels {
     clip = Clip.read(label) else continue

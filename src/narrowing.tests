@@ -4,12 +4,13 @@ import ./averages { Basis }
 import ./chart
 import ./clips { Clip }
 import ./comparison
-import ./drawing { Few }
 import ./excerpts
-import ./merging { Mark, clip }
-import ./model { cells, figure, order_of, range_of }
 import ./renames { Rename, Renames }
 import ./report
+import ./testing/clipping { Mark, clip }
+import ./testing/drawing { Few }
+import ./testing/model { order_of }
+import ./testing/tables { cells, figure, range_of, thousandths }
 
 table Name | text: Str {
   ble      | "ble"
@@ -150,10 +151,6 @@ fn averaged(before: Str, after: Str, per: Name?) -> List<List<Text>> {
 fn Capture.true_divisor(self, per: Name?) -> i128 {
   if per is none { return @slices.size }
   1_000_000_000 * @slices.count(slice => slice.stack.first()?.name == per)
-}
-
-fn thousandths(cell: Str) -> i128 {
-  cell.replace(".", "").to_int() else panic("\"{cell}\" isn't an average")
 }
 
 test "a rounded range holds the true change" (before: Capture, after: Capture, per: Name?) {

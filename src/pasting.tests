@@ -1,6 +1,6 @@
 // Pastes a chart into generated bug reports, which are put together a whole block at a time.
 import ./chart
-import ./drawing { Few, Plan, Style, play }
+import ./testing/drawing { Few, Plan, Style, play }
 
 table Filler | text: Str {
   blank      | ""

@@ -1,7 +1,7 @@
 // Draws a wrong bar in a generated chart, and checks that the chart is rejected at that bar.
 import ./chart
-import ./drawing { Plan, Run, Stroke, play }
 import ./lines { Place, Rejected }
+import ./testing/drawing { Plan, Run, Stroke, play }
 
 fn rejection(text: Str) -> Rejected? {
   _ = chart.read(text) catch e { return e }

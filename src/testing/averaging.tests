@@ -1,7 +1,8 @@
 // Works out what a report of averages should say of generated runs, from each slice's call stack.
 // Their figures are small enough for an i128, so this shares no arithmetic with the tool.
 import ./drawing { Run, Sample }
-import ./model { cells, charges_by_path, doubtful_charge, figures_by_routine, share }
+import ./model { charges_by_path, doubtful_charge, figures_by_routine, share }
+import ./tables { cells }
 
 // The slices that a report covers. `path` is that of --per, or is empty for --average.
 pub data Covered { path: List<Text>, samples: List<Sample>, divisor: i128 }

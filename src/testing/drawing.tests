@@ -1,5 +1,5 @@
 // Plays out a generated run of calls, and draws it as a chart in any of the allowed styles.
-import ./lines { Place }
+import ../lines { Place }
 
 const legend: List<Text> = ["legend:", "alpha", "buzz", "k = beta"]
 
