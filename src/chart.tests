@@ -1,11 +1,4 @@
-fn rejection(lines: [Str]) -> Text {
-  _ = read(lines.join("\n")) catch e {
-    place = e.place else return e.message
-    return "{place.line}:{place.column}: {e.message}"
-  }
-
-  "accepted"
-}
+import ./testing/reading { verdict }
 
 const slice: Str = "slice: 2 ns"
 const ruler: Str = "nA | 1  | 2  | 3  |"
@@ -17,32 +10,32 @@ test "a slice's charge is its current times its length" {
 }
 
 test "a bar that doesn't fit beneath one caller is rejected where it's drawn" {
-  expect rejection([slice, ruler, "   [a  ][b  ]", "   [c       ]"])
+  expect verdict([slice, ruler, "   [a  ][b  ]", "   [c       ]"])
     == `4:4: "c" straddles two callers, "a" and "b"`
-  expect rejection([slice, ruler, "   [a  ]", "   [c       ]"])
+  expect verdict([slice, ruler, "   [a  ]", "   [c       ]"])
     == `4:4: "c" reaches outside its caller, "a"`
-  expect rejection([slice, ruler, "   [a  ]", "        [c  ]"])
+  expect verdict([slice, ruler, "   [a  ]", "        [c  ]"])
     == `4:9: "c" has no caller in the row above`
 }
 
 test "a chart needs one slice length and one current row" {
-  expect rejection([]) == `there's no current row, such as "mA | 0.4 | 12 |"`
-  expect rejection([ruler]) == `there's no slice length, such as "slice: 10 ms"`
-  expect rejection([slice, ruler, ruler]) == "3:1: a chart can only have one current row"
-  expect rejection([slice, ruler, slice]) == "3:1: a chart can only have one slice length"
-  expect rejection(["slice: 0 s"]) == "1:1: the slice length can't be zero"
-  expect rejection(["slice: 10"]) == "1:1: the slice length doesn't end in s, ms, us or ns"
-  expect rejection([slice, "   [a  ]", ruler]) == "2:4: the current row has to come before the bars"
+  expect verdict([]) == `there's no current row, such as "mA | 0.4 | 12 |"`
+  expect verdict([ruler]) == `there's no slice length, such as "slice: 10 ms"`
+  expect verdict([slice, ruler, ruler]) == "3:1: a chart can only have one current row"
+  expect verdict([slice, ruler, slice]) == "3:1: a chart can only have one slice length"
+  expect verdict(["slice: 0 s"]) == "1:1: the slice length can't be zero"
+  expect verdict(["slice: 10"]) == "1:1: the slice length doesn't end in s, ms, us or ns"
+  expect verdict([slice, "   [a  ]", ruler]) == "2:4: the current row has to come before the bars"
 }
 
 test "a line that isn't understood is never skipped" {
-  expect rejection([slice, ruler, "    a  ]"]).starts_with("3:5: expected")
+  expect verdict([slice, ruler, "    a  ]"]).starts_with("3:5: expected")
 }
 
 test "the largest charge is kept, and one past it is rejected" {
   most = Int.max_value()
   expect read("slice: {most} ns\nnA|{most}|0|").charges == [i128(most) * most, 0]
-  expect rejection([slice, "nA|{most}|1|"]) == "the readings are too large to add up"
+  expect verdict([slice, "nA|{most}|1|"]) == "the readings are too large to add up"
 }
 
 test "the legend may come first, and its names may look like other lines" {
@@ -52,29 +45,29 @@ test "the legend may come first, and its names may look like other lines" {
 
 test "the legend doesn't swallow bars or a second chart" {
   expect read("{slice}\n{ruler}\nlegend:\nabc\n   [a~ ]").naming.routines == [:named("abc")]
-  expect rejection([slice, ruler, "legend:", ruler]) == "4:1: a chart can only have one current row"
-  expect rejection(["legend:", slice, ruler, "    a  ]"]).starts_with("4:5: expected")
+  expect verdict([slice, ruler, "legend:", ruler]) == "4:1: a chart can only have one current row"
+  expect verdict(["legend:", slice, ruler, "    a  ]"]).starts_with("4:5: expected")
 }
 
 test "the legend doesn't swallow a row of bars that has lost its start" {
-  expect rejection([slice, ruler, "legend:", "abc", each("    a  ]", "    a  ][b  ]")])
+  expect verdict([slice, ruler, "legend:", "abc", each("    a  ]", "    a  ][b  ]")])
     == "5:5: this looks like a row of bars, but its first ] has no ["
-  expect rejection([slice, ruler, "legend:", "   [a  ]", " > [b  ]"]).starts_with("5:2: expected")
-  expect rejection([slice, ruler, "legend:", "at = operator[]", "d = -[Face draw]"]) == "accepted"
+  expect verdict([slice, ruler, "legend:", "   [a  ]", " > [b  ]"]).starts_with("5:2: expected")
+  expect verdict([slice, ruler, "legend:", "at = operator[]", "d = -[Face draw]"]) == "accepted"
 }
 
 test "the legend doesn't swallow a row of bars that has text in its margin" {
-  expect rejection([slice, ruler, "legend:", "abc", each("1: [a  ]", "  >[a  ][b  ]"), "   [c  ]"])
+  expect verdict([slice, ruler, "legend:", "abc", each("1: [a  ]", "  >[a  ][b  ]"), "   [c  ]"])
     .starts_with("5:")
-  expect rejection([slice, ruler, "legend:", "-[Face draw]"])
+  expect verdict([slice, ruler, "legend:", "-[Face draw]"])
     == `4:1: this looks like a row of bars. If it's a name, write "label = name"`
-  expect rejection([slice, ruler, "legend:", "List::operator[]", "sum(int[])"]) == "accepted"
+  expect verdict([slice, ruler, "legend:", "List::operator[]", "sum(int[])"]) == "accepted"
 }
 
 test "the legend has to give full names" {
-  expect rejection(["legend:", each("ble_s~", "b = ble_s~")])
+  expect verdict(["legend:", each("ble_s~", "b = ble_s~")])
     == `2:1: the legend's "ble_s~" is itself clipped`
-  expect rejection(["legend:", each("b = ", " = ble")])
+  expect verdict(["legend:", each("b = ", " = ble")])
     .ends_with("expected a label before the = and a full name after it")
 }
 
@@ -101,24 +94,23 @@ test "a chart is found in a bug report, among prose and other code" {
 
 test "a code block that quotes backticks, or is in a list, doesn't hide the chart" {
   log = each("````\n```\n````", "```\n```c\n```", "1. ```log\n   boot\n   ```")
-  expect rejection(["See:", log, "And:", fence, slice, ruler, fence]) == "accepted"
+  expect verdict(["See:", log, "And:", fence, slice, ruler, fence]) == "accepted"
 }
 
 test "a chart isn't cut short by backticks that don't close its block" {
-  expect rejection(["````", slice, ruler, "   [a  ]", fence, "   [b  ]", "````"])
-    .starts_with("5:1:")
+  expect verdict(["````", slice, ruler, "   [a  ]", fence, "   [b  ]", "````"]).starts_with("5:1:")
 }
 
 test "a bug report with two charts, or one that's cut short, is rejected" {
-  expect rejection([fence, slice, ruler, fence, fence, slice, ruler, fence])
+  expect verdict([fence, slice, ruler, fence, fence, slice, ruler, fence])
     == "7:1: a chart can only have one current row"
-  expect rejection(["See:", fence, slice, ruler]) == "2:1: this code block isn't closed"
+  expect verdict(["See:", fence, slice, ruler]) == "2:1: this code block isn't closed"
 }
 
 test "a list of names isn't taken for one name" {
-  expect rejection(["legend:", each("ble_sync, ble_scan", "b = ble_sync,ble_scan")])
+  expect verdict(["legend:", each("ble_sync, ble_scan", "b = ble_sync,ble_scan")])
     == `2:1: put each of the legend's names on its own line, as "name" or "label = name"`
-  expect rejection([slice, ruler, "legend:", "max(int, int)", "Map<K, V>::get"]) == "accepted"
+  expect verdict([slice, ruler, "legend:", "max(int, int)", "Map<K, V>::get"]) == "accepted"
 }
 
 test "a second name on a legend line isn't overlooked" {
@@ -130,11 +122,11 @@ test "a second name on a legend line isn't overlooked" {
     "bs=ble_scan",
     "- ble_scan",
   )
-  expect rejection([slice, ruler, "   [ble_s~  ]", "legend:", "ble_sync", line]).starts_with("6:1:")
+  expect verdict([slice, ruler, "   [ble_s~  ]", "legend:", "ble_sync", line]).starts_with("6:1:")
 }
 
 test "a name of several words needs a label, which may be the name itself" {
-  expect rejection(["legend:", "heart rate"])
+  expect verdict(["legend:", "heart rate"])
     == `2:1: this could be several names. If it's one, write "label = name"`
   entry = each("hr = heart rate", "heart rate = heart rate")
   expect read("{slice}\n{ruler}\n   [he~]\nlegend:\n{entry}").naming.routines
@@ -143,12 +135,12 @@ test "a name of several words needs a label, which may be the name itself" {
 
 test "a label with a symbol, or that's clipped among its parameters, isn't taken for a list" {
   entry = each("op== = operator==(a) const", "max(int, ~ = max(int, int)", "~, b) = max(a, b)")
-  expect rejection([slice, ruler, "legend:", entry]) == "accepted"
+  expect verdict([slice, ruler, "legend:", entry]) == "accepted"
 }
 
 test "a list isn't taken for one label because it ends in a clip mark" {
   names = ["legend:", "  ble_sync", "  ble_scan, hea~ = heart_rate"]
-  expect rejection([slice, ruler, "   [ble_s~  ]"] + names)
+  expect verdict([slice, ruler, "   [ble_s~  ]"] + names)
     == `6:3: put each of the legend's names on its own line, as "name" or "label = name"`
 }
 
@@ -159,6 +151,6 @@ test "only a comment below the current row gets a warning, in order with those a
 }
 
 test "a stray row is rejected whatever its labels hold, unless a tab hides its columns" {
-  expect rejection([fence, slice, ruler, fence, "   [a\u{200e}  ]"]).starts_with("5:4:")
-  expect rejection([fence, slice, ruler, fence, each("   \t[a  ]", "   [a\t  ]")]) == "accepted"
+  expect verdict([fence, slice, ruler, fence, "   [a\u{200e}  ]"]).starts_with("5:4:")
+  expect verdict([fence, slice, ruler, fence, each("   \t[a  ]", "   [a\t  ]")]) == "accepted"
 }

@@ -1,6 +1,7 @@
 // Pastes a chart into generated bug reports, which are put together a whole block at a time.
 import ./chart
 import ./testing/drawing { Few, Plan, Style, play }
+import ./testing/reading { rejection }
 
 table Filler | text: Str {
   blank      | ""
@@ -88,16 +89,11 @@ test "a piece of the chart is rejected wherever it strays outside the block, unl
 
     for padding in ["", " ", "\t"] {
       text = (report[..at] + [piece + padding] + report[at..] + [piece]).join("\n")
-      expect rejected_line(text) == at + 1
+      expect rejection(text)?.place?.line == at + 1
     }
 
     for prose in ["{piece}(log.txt)", "{piece} [see above", ">{piece[1..]}"] {
-      expect rejected_line((report[..at] + [prose] + report[at..]).join("\n")) is none
+      expect rejection((report[..at] + [prose] + report[at..]).join("\n")) is none
     }
   }
-}
-
-fn rejected_line(text: Str) -> Int? {
-  _ = chart.read(text) catch e { return e.place?.line else 0 }
-  none
 }

@@ -1,12 +1,7 @@
 // Draws a wrong bar in a generated chart, and checks that the chart is rejected at that bar.
-import ./chart
 import ./lines { Place, Rejected }
 import ./testing/drawing { Plan, Run, Stroke, play }
-
-fn rejection(text: Str) -> Rejected? {
-  _ = chart.read(text) catch e { return e }
-  none
-}
+import ./testing/reading { rejection }
 
 // What's wrong with a bar "k" over the slices start..end, judging by the stacks in those slices.
 fn misfit(run: Run, depth: Int, start: Int, end: Int) -> Text? {
