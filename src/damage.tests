@@ -84,7 +84,7 @@ const sample: Str = """
   ```
   """
 
-test "so is a sample with any one character damaged" {
+test "a sample with any one character damaged is read or rejected as the plain reader says" {
   expect outcome(sample) is :accepted(_)
   (damage, replaces) = (each(Damage.all), each(false, true))
   for position in 0..sample.char_count() {
@@ -109,7 +109,7 @@ const report_with_near_misses: Str = """
      [a ][b]
   """
 
-test "so is a report with text that's nearly a piece of its chart" {
+test "a report with text that's nearly a piece of its chart is judged as the plain reader says" {
   expect outcome(report_with_near_misses) is :accepted(_)
   (damage, replaces) = (each(Damage.all), each(false, true))
   for position in 0..report_with_near_misses.char_count() {
@@ -118,7 +118,7 @@ test "so is a report with text that's nearly a piece of its chart" {
   }
 }
 
-test "so is every short row of bars, beneath the narrowest cells" {
+test "every short row of bars beneath the narrowest cells is judged as the plain reader says" {
   top = "slice: 1 s\nA|1|2 |\n{each("", " [a][b]\n", " [a   ]\n", "   [b ]\n")}"
   var rows: List<Text> = [""]
   for _ in 0..7 {

@@ -84,7 +84,7 @@ test "a comment may end in carriage returns and spaces" {
   expect outcome(with_line(3, "# radio{each("\r", "\r\r", "\r \t")}")) == outcome(sample)
 }
 
-test "text outside the chart's code block may hold any of these" {
+test "text outside the chart's code block may hold an invisible character or a carriage return" {
   prose = "# See{each(invisible_chars + ['\r'])}below"
   expect outcome([prose, "```"] + sample + ["```", prose])
     == outcome(["", "```"] + sample + ["```"])

@@ -696,7 +696,7 @@ test "--per takes the new names, and --limit still applies" with scenarios {
   })
 }
 
-test "a name that no bar has gets a warning" with scenarios {
+test "a rename of a name that no bar has gets a warning" with scenarios {
   options = "--average --rename 'on_wrist_raise = on_wake' --rename 'gps_fix = gnss_fix'"
   with_tool(() => {
     expect run_compare(options, wrist_raise, wake) == CommandResult {
@@ -996,7 +996,7 @@ test "--per gives the place of a bar that may be a name with the separator" with
   })
 }
 
-test "so it does if only a rename gives that name the separator" with scenarios {
+test "--per gives the place of a bar that may be renamed to hold the separator" with scenarios {
   old_name = each("f(set<int> s)", "f(set<unlisted> s)")
   with_tool(() => {
     ran = run_compare("--rename '{old_name} = g > h' --per 'g > h'", doubtful_set, one_tick)

@@ -85,7 +85,7 @@ test "a name that shares its line never makes an ambiguous label look certain" {
   }
 }
 
-test "nor does a name that shares its line with a clipped label" {
+test "a name that shares its line with a clipped label is rejected" {
   (mark, ending) = (each(Mark.all), each(Ending.all).text)
   for cuts in 0..32 {
     label = clip("heart", cuts, mark)
