@@ -3,23 +3,11 @@ import random
 import server/scenarios { CommandResult, run_command, start_command, write_file }
 import ./testing/averaging { cover, pick_path }
 import ./testing/drawing { Few, Label, Plan, Step, Style, play }
-import ./testing/tables { cells, figure }
-
-const before: Str = embed "../examples/before.txt"
-const after: Str = embed "../examples/after.txt"
-
-fn with_tool(scene: fn()) {
-  scenarios.run(main, autostart: false, files: [("before", before), ("after", after)], scene)
+import ./testing/samples {
+  before, ble_legend, doubtful_sync, one_tick, radio_sync, straddling, two_ticks,
 }
-
-fn printed(lines: [Str]) -> Text { lines.join("\n") + "\n" }
-
-const straddling: Str = """
-  slice: 1 s
-  uA | 1  | 2  |
-     [a  ][b  ]
-     [c       ]
-  """
+import ./testing/tables { cells, figure }
+import ./testing/tool { printed, run_compare, with_tool }
 
 const ambiguous: Str = """
   slice: 1 s
@@ -254,24 +242,6 @@ test "a chart that takes no time is rejected before it's averaged" with scenario
   })
 }
 
-const one_tick: Str = """
-  slice: 10 ms
-  mA |    5    |    1    |
-     [tick    ]
-  """
-
-const two_ticks: Str = """
-  slice: 5 ms
-  mA |  4  |  4  |  1  |  1  |  4  |  4  |  1  |  1  |
-     [tick      ]            [tick      ]
-  """
-
-fn run_compare(options: Str, first: Str, second: Str) -> CommandResult {
-  write_file("a", first)
-  write_file("b", second)
-  run_command("compare {options} a b")
-}
-
 test "compare --average divides each chart by its own duration" with scenarios {
   with_tool(() => {
     expect run_compare("--average {each("", "--limit 0")}", one_tick, two_ticks) == CommandResult {
@@ -302,8 +272,6 @@ test "compare warns if the durations differ and nothing is averaged" with scenar
     expect run_compare("", one_tick, "slice: 20 ms\nmA | 1 |").stderr == ""
   })
 }
-
-const ble_legend: Str = "legend:\n  ble_sync\n  ble_scan"
 
 test "a range of averages is rounded outward" with scenarios {
   first = printed([
@@ -734,21 +702,6 @@ test "only compare takes --rename" with scenarios {
     expect run_command("compare --help").stdout.contains("--rename 'OLD = NEW'")
   })
 }
-
-const doubtful_sync: Str = """
-  slice: 1 ms
-  mA |    10    |    30    |
-     [ble_sync  ][ble~     ]
-  legend:
-    ble_sync
-    ble_scan
-  """
-
-const radio_sync: Str = """
-  slice: 1 ms
-  mA |    40    |    5     |
-     [radio_sync][ble_sync ]
-  """
 
 test "an unresolved bar that may be OLD widens the range of NEW, and not of OLD" with scenarios {
   with_tool(() => {
