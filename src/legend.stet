@@ -46,7 +46,7 @@ pub fn Legend.meaning(self, label: Str, known: NameIndex) -> Meaning {
       and (result is :certain(_)) == has_no_rival(label, label, @names, known.names)
   }
 
-  // A key means what the legend says, unless it says two things.
+  // A label with an = line means what the legend says, unless it says two things.
   claim if @definitions.get(label) is some(given) {
     (result is :certain(_)) == (given.size == 1) and if result is :certain(name) { given.has(name) }
   }
